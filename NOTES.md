@@ -1,0 +1,23 @@
+# Notes
+
+## Open questions
+- **A transition that no bank supports.** SPEC.md wants every transition on a path from start to
+  finish in some script, and no bank tested on a feature that it lacks. If no bank has the features
+  for a transition, both can't hold. The second wins, and the transition is listed with the reason.
+- **Who plays the other sides?** SPEC.md doesn't say. Each bank is tested on each side that it
+  plays, against a simulator that has every feature, so that what it's tested on doesn't depend on
+  any other bank. Banks are tested against each other too where the description pairs them.
+- **What is "short"?** Here each test is as short as it can be, even if fewer and longer tests would
+  take fewer steps in all. A short test is easier to rerun, and its failure is easier to place.
+
+## Rules that must always hold
+1. Every test can really happen: it begins at the start, follows transitions and ends at a finish.
+2. Nothing goes untested unnoticed. Every transition on a path from start to finish that a bank's
+   features allow is in one of that bank's tests, and every other is listed with the reason.
+3. A bank is never tested on a feature that it lacks.
+4. Each message sent in one script is received or deliberately dropped in its counterpart, at the
+   same step, and no script waits for a message that nobody sends.
+5. Nobody's time is wasted. Each test is a shortest walk through one of its transitions, and covers
+   a transition that no other test with the same players does.
+6. A duplicate is an exact copy of a message sent earlier in the test. No other two share an id.
+7. The output folder is one whole run's work, and no file of the user's is ever replaced.
