@@ -27,6 +27,8 @@ fn Routes.new(state_count: Size, moves: [Edge], is_open: [Bool], goals: [Int]) -
   backward = open.map(edge => (Int(moves[edge].to), Int(moves[edge].from)))
   network = graph.Network.from_edges(state_count, backward)
     else panic("a flow has fewer than 2^30 states and edges")
+
+  // allow(slow-guard): checking the goals costs less than the search does.
   paths = network.shortest_paths(goals, List.filled(open.size, u32(1)))
   distances = List.filled_by(state_count, state => paths.cost(state))
 
@@ -40,6 +42,8 @@ fn Routes.new(state_count: Size, moves: [Edge], is_open: [Bool], goals: [Int]) -
 
   Routes { distances, hops, first_fresh: List.filled(state_count, 0) }
 }
+
+fn Routes.has_route(self) -> List<Bool> { @distances.map(distance => distance is not none) }
 
 fn routes_back_to_start(flow: Flow, is_open: [Bool]) -> Routes {
   moves = flow.edges.map(edge => Edge { from: edge.to, to: edge.from })
@@ -75,6 +79,8 @@ fn indexes(count: Size) -> List<Size> { List.filled_by(count, index => index) }
 // sorted, so those that follow the earliest edges come first.
 pub fn cover(flow: Flow, is_open: [Bool]) -> List<Walk> {
   require is_open.size == flow.edges.size
+  claim every walk in result { is_walk(flow, is_open, walk) }
+  claim misses_nothing(flow, is_open, result)
 
   var back = routes_back_to_start(flow, is_open), onward = routes_to_finish(flow, is_open)
 
@@ -98,7 +104,13 @@ pub fn cover(flow: Flow, is_open: [Bool]) -> List<Walk> {
     walks.push(walk)
   }
 
-  without_redundant(walks, flow.edges.size).sorted()
+  kept = without_redundant(walks, flow.edges.size).sorted()
+  if not kept.all(walk => check_walk(flow, is_open, walk)) { panic("a walk can't happen") }
+  if not check_coverage(flow, is_open, kept, back.has_route(), onward.has_route()) {
+    panic("the walks miss an edge")
+  }
+
+  kept
 }
 
 // Drops each walk whose edges are all in the walks that remain.
@@ -118,4 +130,126 @@ fn without_redundant(take walks: List<Walk>, edge_count: Size) -> List<Walk> {
   }
 
   kept
+}
+
+// What the walks have to be. The search above is checked against this on every call.
+
+pub spec fn is_walk(flow: Flow, is_open: [Bool], walk: [Size]) -> Bool {
+  walk.size > 0
+    and is_open.size == flow.edges.size
+    and (every edge in walk { edge < flow.edges.size and is_open[edge] })
+    and flow.edges[walk[0]].from == flow.start
+    and (every at in 1..walk.size { flow.edges[walk[at - 1]].to == flow.edges[walk[at]].from })
+    and flow.is_finish[flow.edges[walk[walk.size - 1]].to]
+}
+
+// Whether `walks` take every edge of every walk that there could be.
+pub spec fn misses_nothing(flow: Flow, is_open: [Bool], walks: [Walk]) -> Bool {
+  every possible: Walk {
+    if is_walk(flow, is_open, possible) {
+      every edge in possible { walks.any(walk => walk.has(edge)) }
+    }
+  }
+}
+
+fn check_walk(flow: Flow, is_open: [Bool], walk: [Size]) -> Bool {
+  require is_open.size == flow.edges.size
+  claim result == is_walk(flow, is_open, walk)
+
+  walk.size > 0
+    and walk.all(edge => edge < flow.edges.size and is_open[edge])
+    and flow.edges[walk[0]].from == flow.start
+    and (every at in 1..walk.size { flow.edges[walk[at - 1]].to == flow.edges[walk[at]].from })
+    and flow.is_finish[flow.edges[walk[walk.size - 1]].to]
+}
+
+// The flags aren't trusted. If no open edge leads out of the reached states, or into the states
+// that can finish, then every walk stays inside both, and the edges there are all that need a walk.
+fn check_coverage(
+  flow: Flow,
+  is_open: [Bool],
+  walks: [Walk],
+  is_reached: [Bool],
+  can_finish: [Bool],
+) -> Bool {
+  require is_open.size == flow.edges.size
+  require is_reached.size == flow.is_finish.size, can_finish.size == flow.is_finish.size
+  claim if result { misses_nothing(flow, is_open, walks) }
+
+  covered = edges_of(walks)
+  is_complete = holds_every_walk(flow, is_open, is_reached, can_finish)
+    and every index, edge in flow.edges {
+      covered.has(index) or not (is_open[index] and is_reached[edge.from] and can_finish[edge.to])
+    }
+
+  if not is_complete { return false }
+
+  prove every possible: Walk {
+    if is_walk(flow, is_open, possible) {
+      every at in 0..possible.size { covered.has(possible[at]) }
+    }
+  } by {
+    prove every at in 0..possible.size { covered.has(possible[at]) } by {
+      stays_reached(flow, is_open, is_reached, can_finish, possible, at)
+      stays_finishing(flow, is_open, is_reached, can_finish, possible, at)
+    }
+  }
+
+  true
+}
+
+fn holds_every_walk(flow: Flow, is_open: [Bool], is_reached: [Bool], can_finish: [Bool]) -> Bool {
+  is_open.size == flow.edges.size
+    and is_reached.size == flow.is_finish.size
+    and can_finish.size == flow.is_finish.size
+    and is_reached[flow.start]
+    and (every state, is_finish in flow.is_finish { not is_finish or can_finish[state] })
+    and every index, edge in flow.edges {
+      not is_open[index]
+        or ((not is_reached[edge.from] or is_reached[edge.to])
+          and (not can_finish[edge.to] or can_finish[edge.from]))
+    }
+}
+
+fn edges_of(walks: [Walk]) -> Set<Size> {
+  claim every edge in result { walks.any(walk => walk.has(edge)) }
+
+  var edges = Set<Size>()
+  for walk in walks { edges.extend(walk) }
+  edges
+}
+
+proof fn stays_reached(
+  flow: Flow,
+  is_open: [Bool],
+  is_reached: [Bool],
+  can_finish: [Bool],
+  walk: Walk,
+  at: Int,
+) {
+  require holds_every_walk(flow, is_open, is_reached, can_finish)
+  require is_walk(flow, is_open, walk), 0 <= at < walk.size
+  claim is_reached[flow.edges[walk[at]].from]
+
+  if at > 0 {
+    stays_reached(flow, is_open, is_reached, can_finish, walk, at - 1)
+  }
+}
+
+proof fn stays_finishing(
+  flow: Flow,
+  is_open: [Bool],
+  is_reached: [Bool],
+  can_finish: [Bool],
+  walk: Walk,
+  at: Int,
+) {
+  require holds_every_walk(flow, is_open, is_reached, can_finish)
+  require is_walk(flow, is_open, walk), 0 <= at < walk.size
+  claim can_finish[flow.edges[walk[at]].to]
+  decreases walk.size - at
+
+  if at + 1 < walk.size {
+    stays_finishing(flow, is_open, is_reached, can_finish, walk, at + 1)
+  }
 }

@@ -32,6 +32,21 @@ test "a walk that later ones make redundant is dropped" {
   expect without_redundant([[0, 1, 1], [0, 2], [3, 1]], 4) == [[0, 2], [3, 1]]
 }
 
+test "the checks refuse wrong walks, missing walks and false flags" {
+  flow = flow_of(3, [2], [(0, 1), (1, 2), (1, 1)])
+  open = [true, true, true]
+  expect check_walk(flow, open, [0, 2, 1])
+  expect not check_walk(flow, [true, true, false], [0, 2, 1])
+  broken: List<Walk> = [[], [1], [0], [0, 0, 1], [0, 3]]
+  expect not broken.any(walk => check_walk(flow, open, walk))
+
+  all = [true, true, true]
+  expect check_coverage(flow, open, [[0, 2, 1]], all, all)
+  expect not check_coverage(flow, open, [[0, 1]], all, all)
+  expect not check_coverage(flow, open, [[0, 1]], [true, false, true], all)
+  expect not check_coverage(flow, open, [[0, 1]], all, [true, false, true])
+}
+
 // With few states, generated edges often meet.
 const few_states = 6
 type State = Int where 0 <= it < few_states
