@@ -1,0 +1,202 @@
+// Reads a description, a line at a time. README.md gives the format.
+import ./scheme { Check, Event, Message, Scheme, Send, Transition }
+
+// What's wrong with a description, and on which line if it's on one.
+pub data Mistake { line: Size?, message: Text }
+
+type Kind = side | state | message
+
+// What the line above declared, which a line of detail such as `check` adds to.
+type Subject = nothing | transition(Size)
+
+type Parser {
+  scheme: Scheme = Scheme {},
+  line: Size = 0,
+  subject: Subject = :nothing,
+  has_title: Bool = false,
+  // Each name, found by its lower case. Some become file names, where case may not count.
+  names: Map<(Kind, Text), Text> = Map(),
+}
+
+pub fn parse(text: Str) -> Scheme {
+  var parser = Parser {}
+  for line in text.trim_prefix("\u{feff}").lines() {
+    parser.line += 1
+    parser.read_line(line)
+  }
+
+  if parser.scheme.start.is_empty() { fail missing("start state") }
+  if parser.scheme.finishes.is_empty() { fail missing("finish state") }
+  parser.scheme
+}
+
+fn missing(what: Str) -> Mistake { Mistake { line: none, message: "there's no {what}" } }
+
+fn Parser.mistake(self, take message: Text) -> Mistake { Mistake { line: @line, message } }
+
+fn Parser.read_line(edit self, whole: Str) {
+  line = whole.trim()
+  if line.is_empty() or line.starts_with("#") { return }
+  if line.chars.any(c => c != '\t' and c.is_unsafe_to_print()) {
+    fail @mistake("the line has a control character")
+  }
+
+  words = words_of(line)
+  above = replace(edit @subject, :nothing)
+  match words {
+    [_, "->", ..] => @read_transition(line)
+    ["title", _, ..] => {
+      if replace(edit @has_title, true) { fail @mistake("there's already a title") }
+      @scheme.title = after_words(line, 1)
+    }
+    ["sides", _, ..] => for name in words[1..] {
+      @declare(:side, name)
+      @scheme.sides.push(name)
+    }
+    ["start", name] => {
+      if not @scheme.start.is_empty() { fail @mistake("there's already a start state") }
+      @add_state(name)
+      @scheme.start = name
+    }
+    ["states", _, ..] => for name in words[1..] { @add_state(name) }
+    ["finish", _, ..] => for name in words[1..] {
+      // A payment may end where it began.
+      if name != @scheme.start { @add_state(name) }
+      @scheme.finishes.add(name)
+    }
+    ["message", name] => {
+      @declare(:message, name)
+      @scheme.messages[name] = Message { name }
+    }
+    ["check", ..] => {
+      @read_check(line, above)
+      @subject = above
+    }
+    else => fail @mistake(expected_form(words.first() else line))
+  }
+}
+
+table expected_form(first_word: Str) -> Str {
+  "title"   => "expected `title TEXT`"
+  "sides"   => "expected `sides NAME, ...`"
+  "start"   => "expected `start NAME`"
+  "states"  => "expected `states NAME, ...`"
+  "finish"  => "expected `finish NAME, ...`"
+  "message" => "expected `message NAME`"
+  else      => "expected a keyword, or a transition such as `STATE -> STATE: EVENT`"
+}
+
+fn Parser.add_state(edit self, name: Str) {
+  @declare(:state, name)
+  @scheme.states.push(name)
+}
+
+fn Parser.read_transition(edit self, line: Str) {
+  form = "expected `STATE -> STATE: EVENT`"
+  (head, some(event)) = line.cut(':') else fail @mistake(form)
+  [from, "->", to] = words_of(head) else fail @mistake(form)
+  transition = Transition {
+    line: @line,
+    from: @known(:state, from),
+    to: @known(:state, to),
+    event: @read_event(event),
+  }
+
+  @subject = :transition(@scheme.transitions.size)
+  @scheme.transitions.push(transition)
+}
+
+fn Parser.read_event(self, text: Str) -> Event {
+  match words_of(text) {
+    [from, "sends", message, "to", to] => :send(@read_send(from, message, to))
+    [from, "sends", message, "to", to, "dropped"] =>
+      :send(Send { ..@read_send(from, message, to), is_dropped: true })
+    [side, "times", "out", "after", limit] => {
+      if not is_time_limit(limit) {
+        fail @mistake("expected a time such as 500ms, 20s, 5m or 2h")
+      }
+
+      :timeout(@known(:side, side), limit)
+    }
+    [side, "does", _, ..] => :action(@known(:side, side), after_words(text, 2))
+    else => fail @mistake(
+      "expected `SIDE sends MESSAGE to SIDE`, `SIDE times out after TIME` or `SIDE does TEXT`"
+    )
+  }
+}
+
+fn Parser.read_send(self, from: Str, message: Str, to: Str) -> Send {
+  send = Send {
+    from: @known(:side, from),
+    message: @known(:message, message),
+    to: @known(:side, to),
+  }
+
+  if from == to { fail @mistake("{from} can't send a message to itself") }
+  send
+}
+
+fn Parser.read_check(edit self, line: Str, above: Subject) {
+  :transition(index) = above else fail @mistake("`check` belongs below a transition")
+  form = "expected `check SIDE: TEXT`"
+  (head, some(text)) = line.cut(':') else fail @mistake(form)
+  [_, side] = words_of(head) else fail @mistake(form)
+  if text.is_blank() { fail @mistake(form) }
+  check = Check { side: @known(:side, side), text: text.trim() }
+  @scheme.transitions[index].checks.push(check)
+}
+
+fn Parser.declare(edit self, kind: Kind, name: Str) {
+  if not is_name(name) {
+    fail @mistake("`{name}` isn't a name: start with a letter or a digit, and add those or - _ .")
+  }
+
+  key = (kind, name.lower_ascii())
+  if @names.get(key) is some(earlier) {
+    fail @mistake("there's already a {kind.name} named `{earlier}`")
+  }
+
+  @names[key] = name
+}
+
+fn Parser.known(self, kind: Kind, name: Str) -> Text {
+  declared = @names.get((kind, name.lower_ascii()))
+    else fail @mistake("no {kind.name} named `{name}` is declared above")
+  if declared != name {
+    fail @mistake("the {kind.name} `{name}` was declared as `{declared}`")
+  }
+
+  name
+}
+
+// A name needs no escaping in a file's name, in XML or in JSON.
+fn is_name(word: Str) -> Bool {
+  word.get(0) is some(first)
+    and (first.is_letter() or first.is_digit())
+    and word.bytes.all(byte => byte.is_letter() or byte.is_digit() or byte is '-' | '_' | '.')
+}
+
+const digits = ascii_set("0123456789")
+
+fn is_time_limit(word: Str) -> Bool {
+  end = word.skip(0, digits)
+  word[..end].bytes.any(digit => digit != '0') and word[end..] is "ms" | "s" | "m" | "h"
+}
+
+const separators = ascii_set(" \t,")
+
+// Commas only make a list easier to read, so they separate words as spaces do.
+fn words_of(text: Str) -> List<Str> {
+  text.split_in(separators).filter(word => not word.is_empty())
+}
+
+// The free text that follows a line's first words, with its commas.
+fn after_words(text: Str, count: Size) -> Str {
+  var rest = text[text.skip(0, separators)..]
+  for _ in 0..count {
+    end = rest.find_in(separators) else rest.size
+    rest = rest[rest.skip(end, separators)..]
+  }
+
+  rest
+}

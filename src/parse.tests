@@ -1,0 +1,80 @@
+// Five lines, so a line that's added to them is line 6.
+const declarations = """
+  sides payer, hub
+  start new
+  states sent
+  finish paid
+  message pay
+  """
+
+fn parse_with(lines: Str) -> Scheme { parse("{declarations}\n{lines}") }
+
+// The mistake in a description, as "LINE: MESSAGE".
+fn mistake_in(text: Str) -> Text {
+  _ = parse(text) catch e { return "{e.line else 0}: {e.message}" }
+  "no mistake"
+}
+
+fn mistake_with(lines: Str) -> Text { mistake_in("{declarations}\n{lines}") }
+
+test "each kind of transition reads back as it was written" {
+  line = each(
+    "new -> sent: payer sends pay to hub",
+    "new -> sent: payer sends pay to hub, dropped",
+    "sent -> new: hub times out after 20s",
+    "sent -> paid: hub does the booking: debit, then credit",
+  )
+  expect parse_with(line).transitions.map(transition => transition.wording()) == [line]
+}
+
+test "checks belong to the transition above" {
+  scheme = parse_with("""
+    new -> sent: payer sends pay to hub
+    sent -> paid: hub does nothing
+      # A comment doesn't end a transition.
+      check payer: one debit, no more
+      check hub: a credit
+    """)
+  expect scheme.transitions[0].checks.is_empty()
+  expect scheme.transitions[1].checks == [
+    Check { side: "payer", text: "one debit, no more" },
+    Check { side: "hub", text: "a credit" },
+  ]
+}
+
+test "a byte-order mark, CR LF and tabs are accepted" {
+  scheme = parse("\u{feff}title\tFast, safe\r\n{declarations.replace("\n", "\r\n")}\r\n")
+  expect scheme.title == "Fast, safe" and scheme.states == ["new", "sent", "paid"]
+}
+
+test "the start may be a finish too" { expect parse_with("finish new").finishes.has("new") }
+
+test "a description needs a start and a finish" {
+  expect mistake_in("") == "0: there's no start state"
+  expect mistake_in("start new") == "0: there's no finish state"
+}
+
+test "names are declared once, before they're used" {
+  expect mistake_with("states Sent") == "6: there's already a state named `sent`"
+  expect mistake_with("start again") == "6: there's already a start state"
+  expect mistake_with("title a\ntitle b") == "7: there's already a title"
+  expect mistake_with("new -> snet: hub does x") == "6: no state named `snet` is declared above"
+  expect mistake_with("new -> sent: Hub does x") == "6: the side `Hub` was declared as `hub`"
+  expect mistake_with("new -> sent: payer sends cash to hub")
+    == "6: no message named `cash` is declared above"
+  expect mistake_with("sides {each("..", "a/b", "é", "-a", "a<b")}").contains("isn't a name")
+}
+
+test "a line that's malformed says what was expected" {
+  expect mistake_with("start") == "6: expected `start NAME`"
+  expect mistake_with(each(",", "new->sent: hub does x")).starts_with("6: expected a keyword")
+  expect mistake_with("new -> sent") == "6: expected `STATE -> STATE: EVENT`"
+  expect mistake_with("new -> sent: hub sings").starts_with("6: expected `SIDE sends")
+  expect mistake_with("new -> sent: hub times out after {each("20", "s", "0s", "-1s", "2d")}")
+    == "6: expected a time such as 500ms, 20s, 5m or 2h"
+  expect mistake_with("new -> sent: hub sends pay to hub")
+    == "6: hub can't send a message to itself"
+  expect mistake_with("check hub: x") == "6: `check` belongs below a transition"
+  expect mistake_with("new -> sent: hub does x\ncheck hub:") == "7: expected `check SIDE: TEXT`"
+  expect mistake_with("title a\u{1b}[2J") == "6: the line has a control character"
+}

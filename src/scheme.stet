@@ -1,0 +1,37 @@
+// What an engineer describes. Every name in it has been declared, which parse.stet sees to.
+
+pub data Scheme {
+  title: Text = "Payment certification",
+  sides: List<Text> = [],
+  states: List<Text> = [],
+  start: Text = "",
+  finishes: Set<Text> = Set(),
+  messages: Map<Text, Message> = Map(),
+  transitions: List<Transition> = [],
+}
+
+pub data Message { name: Text }
+
+pub data Transition { line: Size, from: Text, to: Text, event: Event, checks: List<Check> = [] }
+
+pub type Event = send(Send) | timeout(side: Text, limit: Text) | action(side: Text, what: Text)
+
+// `from` and `to` are sides. A dropped message is sent, and then discarded by the side it's for.
+pub data Send { from: Text, to: Text, message: Text, is_dropped: Bool = false }
+
+// Something that a side has to confirm after a transition, for the test to pass.
+pub data Check { side: Text, text: Text }
+
+// The event as a description words it.
+pub fn Event.wording(self) -> Text {
+  match self {
+    :send(send) => {
+      fate = if send.is_dropped { ", dropped" } else { "" }
+      "{send.from} sends {send.message} to {send.to}{fate}"
+    }
+    :timeout(side, limit) => "{side} times out after {limit}"
+    :action(side, what) => "{side} does {what}"
+  }
+}
+
+pub fn Transition.wording(self) -> Text { "{@from} -> {@to}: {@event.wording()}" }
