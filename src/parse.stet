@@ -1,13 +1,13 @@
 // Reads a description, a line at a time. README.md gives the format.
-import ./scheme { Check, Event, Message, Scheme, Send, Transition }
+import ./scheme { Bank, Check, Event, Lineup, Message, Need, Scheme, Seat, Send, Transition }
 
 // What's wrong with a description, and on which line if it's on one.
 pub data Mistake { line: Size?, message: Text }
 
-type Kind = side | state | message
+type Kind = side | feature | bank | state | message
 
 // What the line above declared, which a line of detail such as `check` adds to.
-type Subject = nothing | transition(Size)
+type Subject = nothing | bank(Text) | transition(Size)
 
 type Parser {
   scheme: Scheme = Scheme {},
@@ -27,6 +27,7 @@ pub fn parse(text: Str) -> Scheme {
 
   if parser.scheme.start.is_empty() { fail missing("start state") }
   if parser.scheme.finishes.is_empty() { fail missing("finish state") }
+  if parser.scheme.banks.is_empty() { fail missing("bank") }
   parser.scheme
 }
 
@@ -42,7 +43,7 @@ fn Parser.read_line(edit self, whole: Str) {
   }
 
   words = words_of(line)
-  above = replace(edit @subject, :nothing)
+  if not is_detail(words) { @subject = :nothing }
   match words {
     [_, "->", ..] => @read_transition(line)
     ["title", _, ..] => {
@@ -53,6 +54,9 @@ fn Parser.read_line(edit self, whole: Str) {
       @declare(:side, name)
       @scheme.sides.push(name)
     }
+    ["features", _, ..] => for name in words[1..] { @declare(:feature, name) }
+    ["bank", name, "plays", _, ..] => @read_bank(name, words[3..])
+    ["pair", ..] => @read_pairing(words[1..])
     ["start", name] => {
       if not @scheme.start.is_empty() { fail @mistake("there's already a start state") }
       @add_state(name)
@@ -68,22 +72,60 @@ fn Parser.read_line(edit self, whole: Str) {
       @declare(:message, name)
       @scheme.messages[name] = Message { name }
     }
-    ["check", ..] => {
-      @read_check(line, above)
-      @subject = above
-    }
+    ["supports", _, ..] => @read_supports(words[1..])
+    ["needs", _, .., "of", side] => @read_needs(words[1..words.size - 2], @known(:side, side))
+    ["needs", _, ..] => @read_needs(words[1..], none)
+    ["check", ..] => @read_check(line)
     else => fail @mistake(expected_form(words.first() else line))
   }
 }
 
+fn is_detail(words: [Str]) -> Bool { words is ["supports" | "needs" | "check", ..] }
+
 table expected_form(first_word: Str) -> Str {
-  "title"   => "expected `title TEXT`"
-  "sides"   => "expected `sides NAME, ...`"
-  "start"   => "expected `start NAME`"
-  "states"  => "expected `states NAME, ...`"
-  "finish"  => "expected `finish NAME, ...`"
-  "message" => "expected `message NAME`"
-  else      => "expected a keyword, or a transition such as `STATE -> STATE: EVENT`"
+  "title"    => "expected `title TEXT`"
+  "sides"    => "expected `sides NAME, ...`"
+  "features" => "expected `features NAME, ...`"
+  "bank"     => "expected `bank NAME plays SIDE, ...`"
+  "supports" => "expected `supports FEATURE, ...`"
+  "needs"    => "expected `needs FEATURE, ...` or `needs FEATURE, ... of SIDE`"
+  "start"    => "expected `start NAME`"
+  "states"   => "expected `states NAME, ...`"
+  "finish"   => "expected `finish NAME, ...`"
+  "message"  => "expected `message NAME`"
+  else       => "expected a keyword, or a transition such as `STATE -> STATE: EVENT`"
+}
+
+fn Parser.read_bank(edit self, name: Str, played: [Str]) {
+  @declare(:bank, name)
+  var sides = List<Text>()
+  for side in played { sides.push_unique(@known(:side, side)) }
+  @scheme.banks[name] = Bank { sides }
+  @subject = :bank(name)
+}
+
+fn Parser.read_supports(edit self, features: [Str]) {
+  :bank(name) = @subject else fail @mistake("`supports` belongs below a bank")
+  for word in features {
+    feature = @known(:feature, word)
+    edit bank = @scheme.banks.get(name) else panic("the bank above was declared")
+    bank.features.add(feature)
+  }
+}
+
+fn Parser.read_pairing(edit self, words: [Str]) {
+  form = "expected `pair BANK as SIDE, BANK as SIDE, ...`"
+  var lineup: Lineup = []
+  for part in words.chunks(3) {
+    [bank, "as", side] = part else fail @mistake(form)
+    seat = Seat { bank: @known(:bank, bank), side: @known(:side, side) }
+    if not @scheme.bank(bank).sides.has(seat.side) { fail @mistake("{bank} doesn't play {side}") }
+    if lineup.any(other => other.side == side) { fail @mistake("{side} is played twice") }
+    lineup.push(seat)
+  }
+
+  if lineup.size < 2 { fail @mistake(form) }
+  @scheme.pairings.push(lineup)
 }
 
 fn Parser.add_state(edit self, name: Str) {
@@ -136,8 +178,16 @@ fn Parser.read_send(self, from: Str, message: Str, to: Str) -> Send {
   send
 }
 
-fn Parser.read_check(edit self, line: Str, above: Subject) {
-  :transition(index) = above else fail @mistake("`check` belongs below a transition")
+fn Parser.read_needs(edit self, features: [Str], side: Text?) {
+  :transition(index) = @subject else fail @mistake("`needs` belongs below a transition")
+  for word in features {
+    need = Need { feature: @known(:feature, word), side }
+    @scheme.transitions[index].needs.push_unique(need)
+  }
+}
+
+fn Parser.read_check(edit self, line: Str) {
+  :transition(index) = @subject else fail @mistake("`check` belongs below a transition")
   form = "expected `check SIDE: TEXT`"
   (head, some(text)) = line.cut(':') else fail @mistake(form)
   [_, side] = words_of(head) else fail @mistake(form)

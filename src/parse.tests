@@ -1,6 +1,8 @@
-// Five lines, so a line that's added to them is line 6.
+// Seven lines, so a line that's added to them is line 8.
 const declarations = """
   sides payer, hub
+  features recall, retry
+  bank Ash plays payer
   start new
   states sent
   finish paid
@@ -49,32 +51,69 @@ test "a byte-order mark, CR LF and tabs are accepted" {
 
 test "the start may be a finish too" { expect parse_with("finish new").finishes.has("new") }
 
-test "a description needs a start and a finish" {
+test "a description needs a start, a finish and a bank" {
   expect mistake_in("") == "0: there's no start state"
   expect mistake_in("start new") == "0: there's no finish state"
+  expect mistake_in("start new\nfinish paid") == "0: there's no bank"
 }
 
 test "names are declared once, before they're used" {
-  expect mistake_with("states Sent") == "6: there's already a state named `sent`"
-  expect mistake_with("start again") == "6: there's already a start state"
-  expect mistake_with("title a\ntitle b") == "7: there's already a title"
-  expect mistake_with("new -> snet: hub does x") == "6: no state named `snet` is declared above"
-  expect mistake_with("new -> sent: Hub does x") == "6: the side `Hub` was declared as `hub`"
+  expect mistake_with("states Sent") == "8: there's already a state named `sent`"
+  expect mistake_with("start again") == "8: there's already a start state"
+  expect mistake_with("title a\ntitle b") == "9: there's already a title"
+  expect mistake_with("new -> snet: hub does x") == "8: no state named `snet` is declared above"
+  expect mistake_with("new -> sent: Hub does x") == "8: the side `Hub` was declared as `hub`"
   expect mistake_with("new -> sent: payer sends cash to hub")
-    == "6: no message named `cash` is declared above"
+    == "8: no message named `cash` is declared above"
   expect mistake_with("sides {each("..", "a/b", "é", "-a", "a<b")}").contains("isn't a name")
 }
 
 test "a line that's malformed says what was expected" {
-  expect mistake_with("start") == "6: expected `start NAME`"
-  expect mistake_with(each(",", "new->sent: hub does x")).starts_with("6: expected a keyword")
-  expect mistake_with("new -> sent") == "6: expected `STATE -> STATE: EVENT`"
-  expect mistake_with("new -> sent: hub sings").starts_with("6: expected `SIDE sends")
+  expect mistake_with("start") == "8: expected `start NAME`"
+  expect mistake_with(each(",", "new->sent: hub does x")).starts_with("8: expected a keyword")
+  expect mistake_with("new -> sent") == "8: expected `STATE -> STATE: EVENT`"
+  expect mistake_with("new -> sent: hub sings").starts_with("8: expected `SIDE sends")
   expect mistake_with("new -> sent: hub times out after {each("20", "s", "0s", "-1s", "2d")}")
-    == "6: expected a time such as 500ms, 20s, 5m or 2h"
+    == "8: expected a time such as 500ms, 20s, 5m or 2h"
   expect mistake_with("new -> sent: hub sends pay to hub")
-    == "6: hub can't send a message to itself"
-  expect mistake_with("check hub: x") == "6: `check` belongs below a transition"
-  expect mistake_with("new -> sent: hub does x\ncheck hub:") == "7: expected `check SIDE: TEXT`"
-  expect mistake_with("title a\u{1b}[2J") == "6: the line has a control character"
+    == "8: hub can't send a message to itself"
+  expect mistake_with("check hub: x") == "8: `check` belongs below a transition"
+  expect mistake_with("new -> sent: hub does x\ncheck hub:") == "9: expected `check SIDE: TEXT`"
+  expect mistake_with("title a\u{1b}[2J") == "8: the line has a control character"
+}
+
+test "banks play sides, support features and are paired" {
+  scheme = parse_with("""
+    bank Elm plays payer, hub, payer
+      supports recall
+      supports retry
+    pair Ash as payer, Elm as hub
+    """)
+  expect scheme.bank("Ash") == Bank { sides: ["payer"] }
+  expect scheme.bank("Elm").sides == ["payer", "hub"]
+  expect scheme.bank("Elm").features.keys() == ["recall", "retry"]
+  expect scheme.pairings
+    == [[Seat { side: "payer", bank: "Ash" }, Seat { side: "hub", bank: "Elm" }]]
+}
+
+test "a feature is needed of every bank or of one side" {
+  scheme = parse_with("new -> paid: hub does x\n needs recall, retry\n needs retry of hub")
+  expect scheme.transitions[0].needs == [
+    Need { feature: "recall", side: none },
+    Need { feature: "retry", side: none },
+    Need { feature: "retry", side: "hub" },
+  ]
+}
+
+test "mistakes about banks and features are refused" {
+  expect mistake_with("bank ASH plays hub") == "8: there's already a bank named `Ash`"
+  expect mistake_with("bank Elm") == "8: expected `bank NAME plays SIDE, ...`"
+  expect mistake_with("supports recall") == "8: `supports` belongs below a bank"
+  expect mistake_with("needs recall") == "8: `needs` belongs below a transition"
+  expect mistake_with("new -> paid: hub does x\nneeds recal")
+    == "9: no feature named `recal` is declared above"
+  expect mistake_with("pair Ash as payer, Ash as hub") == "8: Ash doesn't play hub"
+  expect mistake_with("pair Ash as payer, Ash as payer") == "8: payer is played twice"
+  expect mistake_with(each("pair", "pair Ash as payer", "pair Ash as payer, Ash"))
+    == "8: expected `pair BANK as SIDE, BANK as SIDE, ...`"
 }

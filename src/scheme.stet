@@ -3,6 +3,8 @@
 pub data Scheme {
   title: Text = "Payment certification",
   sides: List<Text> = [],
+  banks: Map<Text, Bank> = Map(),
+  pairings: List<Lineup> = [],
   states: List<Text> = [],
   start: Text = "",
   finishes: Set<Text> = Set(),
@@ -10,9 +12,26 @@ pub data Scheme {
   transitions: List<Transition> = [],
 }
 
+pub data Bank { sides: List<Text>, features: Set<Text> = Set() }
+
+// The banks that take part in a test. A simulator plays every side that has no seat here.
+pub type Lineup = List<Seat>
+
+pub data Seat { side: Text, bank: Text }
+
 pub data Message { name: Text }
 
-pub data Transition { line: Size, from: Text, to: Text, event: Event, checks: List<Check> = [] }
+pub data Transition {
+  line: Size,
+  from: Text,
+  to: Text,
+  event: Event,
+  needs: List<Need> = [],
+  checks: List<Check> = [],
+}
+
+// A feature that's needed of the bank on one side, or with no side, of every bank in the test.
+pub data Need { feature: Text, side: Text? }
 
 pub type Event = send(Send) | timeout(side: Text, limit: Text) | action(side: Text, what: Text)
 
@@ -21,6 +40,10 @@ pub data Send { from: Text, to: Text, message: Text, is_dropped: Bool = false }
 
 // Something that a side has to confirm after a transition, for the test to pass.
 pub data Check { side: Text, text: Text }
+
+pub fn Scheme.bank(self, name: Str) -> read Bank {
+  @banks.get(name) else panic("banks are declared")
+}
 
 // The event as a description words it.
 pub fn Event.wording(self) -> Text {
