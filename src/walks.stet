@@ -55,6 +55,16 @@ fn routes_to_finish(flow: Flow, is_open: [Bool]) -> Routes {
   Routes(flow.is_finish.size, flow.edges, is_open, finishes.map(state => Int(state)))
 }
 
+// A flag for each state, which is set if open edges lead to it from the start.
+pub fn reached(flow: Flow, is_open: [Bool]) -> List<Bool> {
+  routes_back_to_start(flow, is_open).has_route()
+}
+
+// A flag for each state, which is set if open edges lead from it to a finish.
+pub fn finishing(flow: Flow, is_open: [Bool]) -> List<Bool> {
+  routes_to_finish(flow, is_open).has_route()
+}
+
 // Returns a shortest route from a state that has one, and marks its edges as covered. Where there's
 // a choice, it takes an edge that isn't covered yet, so that fewer walks are needed.
 fn Routes.follow(edit self, from: Size, edit is_covered: [Bool]) -> List<Size> {
@@ -211,8 +221,11 @@ fn holds_every_walk(flow: Flow, is_open: [Bool], is_reached: [Bool], can_finish:
     }
 }
 
-fn edges_of(walks: [Walk]) -> Set<Size> {
+pub fn edges_of(walks: [Walk]) -> Set<Size> {
   claim every edge in result { walks.any(walk => walk.has(edge)) }
+  claim every walk in walks {
+    every edge in walk { result.has(edge) }
+  }
 
   var edges = Set<Size>()
   for walk in walks { edges.extend(walk) }

@@ -1,0 +1,153 @@
+// Decides which tests each lineup of banks takes, and why it's spared the other transitions.
+import ./scheme { Lineup, Need, Scheme, Seat, Transition }
+import ./walks { Edge, Flow, Walk }
+
+// One lineup's tests. They're numbered through all the suites, so no two share a number.
+pub data Suite { lineup: Lineup, first_number: Int, walks: List<Walk>, omissions: List<Omission> }
+
+// A transition that's in none of a suite's tests, by its position in the scheme.
+pub data Omission { transition: Size, reason: Reason }
+
+pub type Reason =
+  | unreachable
+  | dead_end
+  | lacks(bank: Text, feature: Text)
+  | cut_off  // Every walk through it takes another transition, whose feature is lacking.
+
+pub fn plan(scheme: Scheme) -> List<Suite> {
+  claim result.map(suite => suite.lineup) == lineups(scheme)
+  claim every suite in result { is_sound(scheme, suite) }
+
+  // No bank meets a feature that it lacks, at any step of any test.
+  claim every suite in result {
+    every walk in suite.walks {
+      every index in walk {
+        is_supported(scheme, suite.lineup, scheme.transitions[index])
+      }
+    }
+  }
+
+  flow = flow_of(scheme)
+  var suites = List<Suite>(), next_number = 1
+  for lineup in lineups(scheme) {
+    suite = plan_suite(scheme, flow, lineup, next_number)
+    next_number += suite.walks.size
+    suites.push(suite)
+  }
+
+  suites
+}
+
+// Each bank alone on each side that it plays, and then the pairings.
+fn lineups(scheme: Scheme) -> List<Lineup> {
+  var alone = List<Lineup>()
+  for name, bank in scheme.banks {
+    for side in bank.sides { alone.push([Seat { side, bank: name }]) }
+  }
+
+  alone + scheme.pairings
+}
+
+// The scheme as a graph, with an edge for each transition, in the same order.
+pub fn flow_of(scheme: Scheme) -> Flow {
+  claim result.edges.size == scheme.transitions.size
+
+  var numbers = Map<Text, Size>()
+  for number, state in scheme.states { numbers[state] = number }
+  Flow {
+    start: number_of(numbers, scheme.start),
+    is_finish: scheme.states.map(state => scheme.finishes.has(state)),
+    edges: scheme.transitions.map(transition => Edge {
+      from: number_of(numbers, transition.from),
+      to: number_of(numbers, transition.to),
+    }),
+  }
+}
+
+fn number_of(numbers: Map<Text, Size>, state: Str) -> Size {
+  numbers.get(state) else panic("states are declared")
+}
+
+fn plan_suite(scheme: Scheme, flow: Flow, lineup: Lineup, first_number: Int) -> Suite {
+  require flow.edges.size == scheme.transitions.size
+  claim result.lineup == lineup
+  claim is_sound_in(scheme, flow, result)
+
+  gaps = scheme.transitions.map(transition => missing_feature(scheme, lineup, transition))
+  found = walks.cover(flow, gaps.map(gap => gap is none))
+  Suite { lineup, first_number, omissions: omissions(flow, gaps, found), walks: found }
+}
+
+// The first feature that the transition needs of a bank that lacks it.
+fn missing_feature(scheme: Scheme, lineup: Lineup, transition: Transition) -> Reason? {
+  claim (result is none) == is_supported(scheme, lineup, transition)
+
+  for need in transition.needs {
+    for seat in lineup {
+      applies = need.side is none or need.side == seat.side
+      if applies and not scheme.bank(seat.bank).features.has(need.feature) {
+        return :lacks(seat.bank, need.feature)
+      }
+    }
+  }
+
+  none
+}
+
+// A fault in the scheme itself is the reason given first, since no feature would mend it.
+fn omissions(flow: Flow, gaps: [Reason?], found: [Walk]) -> List<Omission> {
+  require gaps.size == flow.edges.size
+  claim lists_the_rest(flow.edges.size, found, result)
+
+  covered = walks.edges_of(found)
+  all_open = List.filled(flow.edges.size, true)
+  is_reached = walks.reached(flow, all_open)
+  can_finish = walks.finishing(flow, all_open)
+  var omitted = List<Omission>()
+  for index, edge in flow.edges {
+    if covered.has(index) { continue }
+    reason: Reason = if not is_reached[edge.from] {
+      :unreachable
+    } else if not can_finish[edge.to] {
+      :dead_end
+    } else {
+      gaps[index] else :cut_off
+    }
+
+    omitted.push(Omission { transition: index, reason })
+  }
+
+  omitted
+}
+
+// What a suite has to be.
+
+spec fn is_sound(scheme: Scheme, suite: Suite) -> Bool {
+  is_sound_in(scheme, flow_of(scheme), suite)
+}
+
+spec fn is_sound_in(scheme: Scheme, flow: Flow, suite: Suite) -> Bool {
+  supported = scheme.transitions.map(transition => is_supported(scheme, suite.lineup, transition))
+  (every walk in suite.walks { walks.is_walk(flow, supported, walk) })
+    and walks.misses_nothing(flow, supported, suite.walks)
+    and lists_the_rest(scheme.transitions.size, suite.walks, suite.omissions)
+}
+
+spec fn is_supported(scheme: Scheme, lineup: Lineup, transition: Transition) -> Bool {
+  every need in transition.needs {
+    every seat in lineup {
+      if need.side is none or need.side == seat.side { has_feature(scheme, seat, need) }
+    }
+  }
+}
+
+spec fn has_feature(scheme: Scheme, seat: Seat, need: Need) -> Bool {
+  scheme.banks.get(seat.bank) is some(bank) and bank.features.has(need.feature)
+}
+
+// Whether each transition is either in a walk or listed, and never both.
+spec fn lists_the_rest(count: Int, found: [Walk], omitted: [Omission]) -> Bool {
+  every index in 0..count {
+    omitted.any(omission => omission.transition == index) != found.any(walk => walk.has(index))
+  }
+}
