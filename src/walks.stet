@@ -142,6 +142,16 @@ fn without_redundant(take walks: List<Walk>, edge_count: Size) -> List<Walk> {
   kept
 }
 
+// The edges that only one of the walks takes.
+pub fn unique_edges(walks: [Walk]) -> Set<Size> {
+  var uses = Map<Size, Int>()
+  for walk in walks {
+    for edge in Set.of(walk) { uses.increment(edge) }
+  }
+
+  Set.of(uses.keys().filter(edge => uses.get(edge) == 1))
+}
+
 // What the walks have to be. The search above is checked against this on every call.
 
 pub spec fn is_walk(flow: Flow, is_open: [Bool], walk: [Size]) -> Bool {

@@ -32,6 +32,10 @@ test "a walk that later ones make redundant is dropped" {
   expect without_redundant([[0, 1, 1], [0, 2], [3, 1]], 4) == [[0, 2], [3, 1]]
 }
 
+test "an edge that one walk repeats is still unique to it" {
+  expect unique_edges([[0, 1, 1], [0, 2]]) == Set.of([1, 2])
+}
+
 test "the checks refuse wrong walks, missing walks and false flags" {
   flow = flow_of(3, [2], [(0, 1), (1, 2), (1, 1)])
   open = [true, true, true]

@@ -1,0 +1,110 @@
+// Says what each test covers, and what no test does.
+import unicode
+import ./plan { Reason, Suite }
+import ./scheme { Lineup, Scheme }
+import ./walks { Walk }
+
+pub fn test_name(number: Int) -> Text { "T{number.zero_pad(3)}" }
+
+pub fn lineup_name(lineup: Lineup) -> Text {
+  lineup.map(seat => "{seat.bank} as {seat.side}").join(", ")
+}
+
+// How many tests each lineup has, and the transitions that are in none of them.
+pub fn summary(scheme: Scheme, suites: [Suite]) -> Text {
+  total = scheme.transitions.size
+  untested = untested_rows(scheme, suites)
+  tests = suites.sum(suite => suite.walks.size).with_noun("test", "tests")
+  rows: List<List<Text>> = suites.map(suite => [
+    lineup_name(suite.lineup),
+    "{suite.walks.size}",
+    "{total - suite.omissions.size}",
+  ])
+
+  var text = "{scheme.title}\n"
+  text += "{tests}, covering {total - untested.size} of {total.with_noun("transition", "transitions")}\n\n"
+  text += table_of(["Banks", "Tests", "Transitions"], rows)
+  if not untested.is_empty() {
+    text += "\nIn no script\n{table_of(["No.", "Line", "Transition", "Why"], untested)}"
+  }
+
+  text
+}
+
+// The summary, a key to the transitions' numbers, and a table of each lineup's tests.
+pub fn coverage(scheme: Scheme, suites: [Suite]) -> Text {
+  key = List.filled_by(scheme.transitions.size, index => transition_row(scheme, index))
+  var text = summary(scheme, suites)
+  text += "\nTransitions\n{table_of(["No.", "Line", "Transition"], key)}"
+  text += "\nBelow, * marks a transition that no other test in its table covers.\n"
+  for suite in suites { text += "\n{suite_section(scheme, suite)}" }
+  text
+}
+
+fn transition_row(scheme: Scheme, index: Size) -> List<Text> {
+  transition = scheme.transitions[index]
+  ["{index + 1}", "{transition.line}", transition.wording()]
+}
+
+fn untested_rows(scheme: Scheme, suites: [Suite]) -> List<List<Text>> {
+  var omitted_by = List.filled(scheme.transitions.size, 0)
+  for suite in suites {
+    for omission in suite.omissions { omitted_by[omission.transition] += 1 }
+  }
+
+  first = suites.first() else panic("a scheme has a bank, and a bank plays a side")
+  first.omissions
+    .filter(omission => omitted_by[omission.transition] == suites.size)
+    .map(omission => {
+      why = match omission.reason {
+        :unreachable | :dead_end => explain(omission.reason)
+        :lacks(_, _) | :cut_off => "no bank has the features for a walk through it"
+      }
+
+      transition_row(scheme, omission.transition) + [why]
+    })
+}
+
+fn explain(reason: Reason) -> Text {
+  match reason {
+    :unreachable => "it can't be reached from the start"
+    :dead_end => "no finish can be reached after it"
+    :lacks(bank, feature) => "{bank} lacks {feature}"
+    :cut_off => "every walk through it needs a feature that's lacking"
+  }
+}
+
+fn suite_section(scheme: Scheme, suite: Suite) -> Text {
+  unique = walks.unique_edges(suite.walks)
+  var tests = List<List<Text>>()
+  for at, walk in suite.walks {
+    tests.push([
+      test_name(suite.first_number + at),
+      scheme.transitions[walk[walk.size - 1]].to,
+      features_of(scheme, walk),
+      walk.map(index => "{index + 1}{if unique.has(index) { "*" } else { "" }}").join(" "),
+    ])
+  }
+
+  var text = "{lineup_name(suite.lineup)}\n"
+  text += if tests.is_empty() {
+    "  No tests: no walk from start to finish applies.\n"
+  } else {
+    table_of(["Test", "Ends in", "Features", "Transitions, in order"], tests)
+  }
+
+  omitted: List<List<Text>> =
+    suite.omissions.map(omission => ["{omission.transition + 1}", explain(omission.reason)])
+  if not omitted.is_empty() { text += "\n{table_of(["Left out", "Why"], omitted)}" }
+  text
+}
+
+fn features_of(scheme: Scheme, walk: Walk) -> Text {
+  features = walk.flat_map(index => scheme.transitions[index].needs.map(need => need.feature))
+  if features.is_empty() { "-" } else { Set.of(features).keys().join(", ") }
+}
+
+// Lines the cells up in columns, and indents them.
+pub fn table_of(header: List<Text>, rows: List<List<Text>>) -> Text {
+  unicode.format_table([header] + rows, []).lines().map(line => "  {line}\n").join("")
+}
