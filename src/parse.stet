@@ -168,14 +168,11 @@ fn Parser.read_event(self, text: Str) -> Event {
 }
 
 fn Parser.read_send(self, from: Str, message: Str, to: Str) -> Send {
-  send = Send {
-    from: @known(:side, from),
-    message: @known(:message, message),
-    to: @known(:side, to),
+  if from == to {
+    fail @mistake("{@known(:side, from)} can't send a message to itself")
   }
 
-  if from == to { fail @mistake("{from} can't send a message to itself") }
-  send
+  Send { from: @known(:side, from), message: @known(:message, message), to: @known(:side, to) }
 }
 
 fn Parser.read_needs(edit self, features: [Str], side: Text?) {

@@ -14,6 +14,29 @@ pub type Reason =
   | lacks(bank: Text, feature: Text)
   | cut_off  // Every walk through it takes another transition, whose feature is lacking.
 
+// One walk of a suite, spelled out. `purpose` words the transitions that no other walk there has.
+pub data Test { name: Text, lineup: Lineup, steps: List<Transition>, purpose: List<Text> }
+
+pub fn Suite.test_name(self, at: Size) -> Text { "T{(@first_number + at).zero_pad(3)}" }
+
+pub fn Suite.each_test<E>(self, scheme: Scheme, handle: fn(Test) fails E) {
+  unique = walks.unique_edges(@walks)
+  for at, walk in @walks {
+    own = Set.of(walk).keys().filter(index => unique.has(index))
+    handle(Test {
+      name: @test_name(at),
+      lineup: copy @lineup,
+      steps: walk.map(index => scheme.transitions[index]),
+      purpose: own.map(index => scheme.transitions[index].wording()),
+    })
+  }
+}
+
+// The bank on a side, or none if the simulator plays it.
+pub fn Test.bank(self, side: Str) -> Str? { @lineup.first_where(seat => seat.side == side)?.bank }
+
+pub fn Test.player(self, side: Str) -> Str { @bank(side) else "the simulator" }
+
 pub fn plan(scheme: Scheme) -> List<Suite> {
   claim result.map(suite => suite.lineup) == lineups(scheme)
   claim every suite in result { is_sound(scheme, suite) }

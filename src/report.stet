@@ -4,8 +4,6 @@ import ./plan { Reason, Suite }
 import ./scheme { Lineup, Scheme }
 import ./walks { Walk }
 
-pub fn test_name(number: Int) -> Text { "T{number.zero_pad(3)}" }
-
 pub fn lineup_name(lineup: Lineup) -> Text {
   lineup.map(seat => "{seat.bank} as {seat.side}").join(", ")
 }
@@ -79,7 +77,7 @@ fn suite_section(scheme: Scheme, suite: Suite) -> Text {
   var tests = List<List<Text>>()
   for at, walk in suite.walks {
     tests.push([
-      test_name(suite.first_number + at),
+      suite.test_name(at),
       scheme.transitions[walk[walk.size - 1]].to,
       features_of(scheme, walk),
       walk.map(index => "{index + 1}{if unique.has(index) { "*" } else { "" }}").join(" "),

@@ -36,7 +36,7 @@ pub data Need { feature: Text, side: Text? }
 pub type Event = send(Send) | timeout(side: Text, limit: Text) | action(side: Text, what: Text)
 
 // `from` and `to` are sides. A dropped message is sent, and then discarded by the side it's for.
-pub data Send { from: Text, to: Text, message: Text, is_dropped: Bool = false }
+pub data Send { from: Text, to: Text, message: Text, is_dropped: Bool = false } where from != to
 
 // Something that a side has to confirm after a transition, for the test to pass.
 pub data Check { side: Text, text: Text }

@@ -1,0 +1,85 @@
+// Turns a test into a script for each side. Every script has every step, under the same number.
+import ./plan { Test }
+import ./scheme { Event, Send, Transition }
+
+// What one side does at one step.
+pub type Instruction =
+  | send(Send)
+  | receive(Send)
+  | drop(Send)
+  | time_out(limit: Text)
+  | act(what: Text)
+  | wait
+
+pub fn script(steps: [Transition], side: Str) -> List<Instruction> {
+  steps.map(step => instruction(step.event, side))
+}
+
+fn instruction(event: Event, side: Str) -> Instruction {
+  match event {
+    :send(send) if send.from == side => :send(send)
+    :send(send) if send.to == side => if send.is_dropped { :drop(send) } else { :receive(send) }
+    :timeout(actor, limit) if actor == side => :time_out(limit)
+    :action(actor, what) if actor == side => :act(what)
+    :send(_) | :timeout(_, _) | :action(_, _) => :wait
+  }
+}
+
+pub proof fn scripts_match(steps: [Transition], side: Text, at: Size) {
+  require at < steps.size
+  claim script(steps, side).size == steps.size
+
+  // Each message of the test is sent, in its sender's script.
+  claim if steps[at].event is :send(send) { script(steps, send.from)[at] == :send(send) }
+
+  // What a script sends is received or deliberately dropped in its counterpart, at the same step.
+  claim if script(steps, side)[at] is :send(send) {
+    send.from == side
+      and send.to != side
+      and script(steps, send.to)[at] == if send.is_dropped { :drop(send) } else { :receive(send) }
+  }
+
+  // No script waits for a message that's never sent, or takes one that's meant for another side.
+  claim if script(steps, side)[at] is :receive(send) | :drop(send) {
+    send.to == side and script(steps, send.from)[at] == :send(send)
+  }
+}
+
+// The script as its player reads it.
+pub fn write(title: Str, sides: [Text], test: Test, side: Str) -> Text {
+  others = sides.filter(other => other != side).map(other => "{test.player(other)} as {other}")
+  var text = "{title}\nTest {test.name}: script for {test.player(side)} as {side}\n\n"
+  if not others.is_empty() { text += "With: {others.join(", ")}\n" }
+  text += "This test is here to cover:\n"
+  for wording in test.purpose { text += "  {wording}\n" }
+  text += "\nEvery side has the same step numbers. Begin each step when the one before is done.\n\n"
+
+  for at, instruction in script(test.steps, side) {
+    step = test.steps[at]
+    label = "{at + 1}. "
+    indent = " ".repeat(label.size)
+    text += "{label}{sentence(instruction, step.event)}\n"
+    for check in step.checks {
+      if check.side == side { text += "{indent}CHECK: {check.text}\n" }
+    }
+  }
+
+  last = test.steps.last() else panic("a walk has a step")
+  text += "\nThe payment ends in the state {last.to}.\n"
+  text
+    + "You pass if each step and check went as written, and you sent and received nothing else.\n"
+}
+
+fn sentence(instruction: Instruction, event: Event) -> Text {
+  match instruction {
+    :send(send) => {
+      warning = if send.is_dropped { " It will be dropped on purpose." } else { "" }
+      "SEND {send.message} to {send.to}.{warning}"
+    }
+    :receive(send) => "RECEIVE {send.message} from {send.from}."
+    :drop(send) => "DROP {send.message} from {send.from} on purpose. Don't process or answer it."
+    :time_out(limit) => "TIME OUT after {limit}."
+    :act(what) => "DO {what}"
+    :wait => "WAIT while {event.wording()}"
+  }
+}

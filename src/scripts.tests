@@ -1,0 +1,66 @@
+import ./parse { parse }
+
+const description = """
+  title Small payment
+  sides payer, hub, payee
+  bank Ash plays payer
+  start new
+  states sent, lost, late
+  finish refunded
+  message pay
+  new -> sent: payer sends pay to hub
+  sent -> lost: hub sends pay to payee, dropped
+    check payee: nothing is credited
+  lost -> late: hub times out after 20s
+  late -> refunded: payer does the refund
+    check payer: the balance is as it was
+  """
+
+fn written_for(side: Str) -> Text {
+  scheme = parse(description)
+  suite = plan.plan(scheme)[0]
+  var text = ""
+  suite.each_test(scheme, test => text += write(scheme.title, scheme.sides, test, side))
+  text
+}
+
+test "a bank's script" {
+  expect written_for("payer") == """
+    Small payment
+    Test T001: script for Ash as payer
+
+    With: the simulator as hub, the simulator as payee
+    This test is here to cover:
+      new -> sent: payer sends pay to hub
+      sent -> lost: hub sends pay to payee, dropped
+      lost -> late: hub times out after 20s
+      late -> refunded: payer does the refund
+
+    Every side has the same step numbers. Begin each step when the one before is done.
+
+    1. SEND pay to hub.
+    2. WAIT while hub sends pay to payee, dropped
+    3. WAIT while hub times out after 20s
+    4. DO the refund
+       CHECK: the balance is as it was
+
+    The payment ends in the state refunded.
+    You pass if each step and check went as written, and you sent and received nothing else.
+
+    """
+}
+
+test "its counterparts receive, drop and time out" {
+  expect written_for("hub").contains("""
+    1. RECEIVE pay from payer.
+    2. SEND pay to payee. It will be dropped on purpose.
+    3. TIME OUT after 20s.
+    4. WAIT while payer does the refund
+
+    """)
+  expect written_for("payee").contains("""
+    2. DROP pay from hub on purpose. Don't process or answer it.
+       CHECK: nothing is credited
+    3. WAIT
+    """)
+}
