@@ -1,19 +1,38 @@
-// paycert FILE
+// paycert FILE [--out FOLDER]
 //
-// Reads the description of a payment, and reports the tests that would certify each bank.
+// Reads the description of a payment, and reports or writes the tests that certify each bank.
 import cli
+import file_trees
 import io
 import system
+import ./bundle
 import ./parse
-import ./plan
+import ./plan { Suite }
 import ./report
+import ./scheme { Scheme }
 
 // Turns a payment's states and messages into certification tests, and prints what each covers.
 data Options {
   file: cli.File,  // the description of the payment and the banks
+  out: cli.File?,  // write the scripts to this folder, which has to be new or empty
 }
 
-Options is cli.Cli { file as "FILE" }
+Options is cli.Cli { file as "FILE", out as "-o --out FOLDER" }
+
+// The folder appears whole or not at all. One that has files is refused, since adding to it could
+// leave a bank with a stale script, and replacing it could lose someone's test results.
+fn save_bundle(folder: Path, scheme: Scheme, suites: [Suite]) {
+  options = system.TreeOptions {
+    max_total_bytes: Size.largest(),
+    max_entries: Size.largest(),
+    mode: 0o666,
+    allow_empty_target: true,
+  }
+
+  file_trees.save_tree_with(folder, options, (edit tree) => {
+    bundle.each_file(scheme, suites, (path, text) => tree.add_file(path, add => add(text)))
+  })
+}
 
 // Prints the message on standard error, with any control characters escaped, and returns the code.
 fn report_error(exit_code: u8, message: Str) -> u8 {
@@ -29,7 +48,18 @@ fn main() -> u8 {
   }
 
   suites = plan.plan(scheme)
-  io.with_stdout(print => print(report.coverage(scheme, suites))) catch e {
+  printed = if options.out is some(folder) {
+    save_bundle(folder.path(), scheme, suites) catch e {
+      advice = if e.code == "exists" { ", so name a new or empty folder" } else { "" }
+      return report_error(3, "can't write {folder.text()}: {e}{advice}")
+    }
+
+    report.summary(scheme, suites)
+  } else {
+    report.coverage(scheme, suites)
+  }
+
+  io.with_stdout(print => print(printed)) catch e {
     return report_error(3, "the output is incomplete: {e}")
   }
 

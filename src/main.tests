@@ -1,5 +1,8 @@
 // These tests run the real main on a simulated machine.
-import server/scenarios { CommandResult, run_command, start_command, write_file }
+import server/scenarios {
+  CommandResult, check_all_or_nothing, check_concurrent, read_file, run_command, start_command,
+  write_file,
+}
 
 const description = """
   title Small payment
@@ -88,6 +91,42 @@ fn with_tool(scene: fn()) {
 test "the report says what each test covers and what none does" with scenarios {
   with_tool(() => {
     expect run_command("in") == CommandResult { stdout: "{summary}\n{tables}" }
+  })
+}
+
+test "each player's folder gets its scripts" with scenarios {
+  with_tool(() => {
+    expect run_command("in --out o") == CommandResult { stdout: summary }
+    expect read_file("o/coverage.txt") == "{summary}\n{tables}"
+    expect read_file("o/banks/Ash/T002-payer.txt") is some(script)
+      and script.contains("1. SEND pay")
+    expect read_file("o/simulator/T002-payee.txt") is some(other) and other.contains("1. DROP pay")
+    expect read_file("o/banks/Elm/T004-payee.txt") is not none
+  })
+}
+
+test "a folder that has files is left alone" with scenarios {
+  with_tool(() => {
+    expect run_command("in --out o").exit_code == 0
+    write_file("o/coverage.txt", "my notes")
+    expect run_command("in --out o") == CommandResult {
+      exit_code: 3,
+      stderr: "paycert: can't write o: it already exists, so name a new or empty folder\n",
+    }
+
+    expect run_command("in --out in").exit_code == 3
+    expect read_file("o/coverage.txt") == "my notes" and read_file("in") == description
+  })
+}
+
+test "whatever fails, the folder is whole or absent" with scenarios {
+  with_tool(() => check_all_or_nothing("in --out o"))
+}
+
+test "two runs at once don't mix their files" with scenarios {
+  with_tool(() => {
+    write_file("other", description.replace("Ash", "Oak"))
+    check_concurrent("in --out o", "other --out o")
   })
 }
 
