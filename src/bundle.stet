@@ -1,7 +1,7 @@
-// Lays out the files of a run. Each player's folder has all that it needs, and can be sent as it
-// is.
+// Lays out the files of a run. Each player's folder has all that the player needs.
 import ./plan { Suite, Test }
 import ./report
+import ./samples
 import ./scheme { Scheme }
 import ./scripts
 
@@ -10,12 +10,28 @@ pub fn each_file<E>(scheme: Scheme, suites: [Suite], save: fn(Str, Str) fails E)
   save("coverage.txt", report.coverage(scheme, suites))
   for suite in suites {
     suite.each_test(scheme, test => {
-      for side in scheme.sides {
-        script = scripts.write(scheme.title, scheme.sides, test, side)
-        save("{folder_of(test, side)}/{test.name}-{side}.txt", script)
-      }
+      for path, text in files_of(scheme, test) { save(path, text) }
     })
   }
+}
+
+// A player who has both ends of a message gets its sample once, since a path is a key here.
+fn files_of(scheme: Scheme, test: Test) -> Map<Text, Text> {
+  messages = samples.for_test(scheme, test)
+  var files = Map<Text, Text>()
+  for side in scheme.sides {
+    files["{folder_of(test, side)}/{test.name}-{side}.txt"] =
+      scripts.write(scheme, test, messages, side)
+  }
+
+  for at, step in test.steps {
+    :send(send) = step.event else continue
+    sample = messages[at] else panic("each message has a sample")
+    files["{folder_of(test, send.from)}/{sample.path}"] = copy sample.contents
+    files["{folder_of(test, send.to)}/{sample.path}"] = copy sample.contents
+  }
+
+  files
 }
 
 fn folder_of(test: Test, side: Str) -> Text {

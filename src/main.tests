@@ -94,7 +94,7 @@ test "the report says what each test covers and what none does" with scenarios {
   })
 }
 
-test "each player's folder gets its scripts" with scenarios {
+test "each player's folder gets its scripts and samples" with scenarios {
   with_tool(() => {
     expect run_command("in --out o") == CommandResult { stdout: summary }
     expect read_file("o/coverage.txt") == "{summary}\n{tables}"
@@ -102,6 +102,9 @@ test "each player's folder gets its scripts" with scenarios {
       and script.contains("1. SEND pay")
     expect read_file("o/simulator/T002-payee.txt") is some(other) and other.contains("1. DROP pay")
     expect read_file("o/banks/Elm/T004-payee.txt") is not none
+    sample = read_file("o/banks/Ash/messages/T002-M01-pay.json")
+    expect sample is not none and read_file("o/simulator/messages/T002-M01-pay.json") == sample
+    expect read_file("o/banks/Elm/messages/T002-M01-pay.json") is none
   })
 }
 

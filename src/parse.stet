@@ -1,5 +1,5 @@
 // Reads a description, a line at a time. README.md gives the format.
-import ./scheme { Bank, Check, Event, Lineup, Message, Need, Scheme, Seat, Send, Transition }
+import ./scheme { Bank, Check, Event, Lineup, Message, Need, Piece, Scheme, Seat, Send, Transition }
 
 // What's wrong with a description, and on which line if it's on one.
 pub data Mistake { line: Size?, message: Text }
@@ -7,7 +7,7 @@ pub data Mistake { line: Size?, message: Text }
 type Kind = side | feature | bank | state | message
 
 // What the line above declared, which a line of detail such as `check` adds to.
-type Subject = nothing | bank(Text) | transition(Size)
+type Subject = nothing | bank(Text) | message(Text) | transition(Size)
 
 type Parser {
   scheme: Scheme = Scheme {},
@@ -42,6 +42,8 @@ fn Parser.read_line(edit self, whole: Str) {
     fail @mistake("the line has a control character")
   }
 
+  if line.strip_prefix("|") is some(sample) { return @read_sample(sample.trim_prefix(" ")) }
+
   words = words_of(line)
   if not is_detail(words) { @subject = :nothing }
   match words {
@@ -70,7 +72,8 @@ fn Parser.read_line(edit self, whole: Str) {
     }
     ["message", name] => {
       @declare(:message, name)
-      @scheme.messages[name] = Message { name }
+      @scheme.messages[name] = Message {}
+      @subject = :message(name)
     }
     ["supports", _, ..] => @read_supports(words[1..])
     ["needs", _, .., "of", side] => @read_needs(words[1..words.size - 2], @known(:side, side))
@@ -131,6 +134,33 @@ fn Parser.read_pairing(edit self, words: [Str]) {
 fn Parser.add_state(edit self, name: Str) {
   @declare(:state, name)
   @scheme.states.push(name)
+}
+
+fn Parser.read_sample(edit self, line: Str) {
+  :message(name) = @subject else fail @mistake("a line of a sample belongs below a message")
+  var pieces = List<Piece>(), rest = line
+  while rest.cut_text(`${`) is (text, some(opened)) {
+    (blank, some(after)) = opened.cut('}') else fail @mistake("a `$\{` has no `}`")
+    pieces.push(:text(text))
+    pieces.push(@read_blank(blank))
+    rest = after
+  }
+
+  pieces.push(:text("{rest}\n"))
+  edit message = @scheme.messages.get(name) else panic("the message above was declared")
+  message.template.append(pieces)
+}
+
+fn Parser.read_blank(self, blank: Str) -> Piece {
+  match words_of(blank) {
+    ["id"] => :id
+    ["payment"] => :payment
+    ["from"] => :from
+    ["to"] => :to
+    ["player", "of", side] => :player(@known(:side, side))
+    ["$"] => :text("$")
+    else => fail @mistake("`{blank}` isn't one of id, payment, from, to and player of SIDE")
+  }
 }
 
 fn Parser.read_transition(edit self, line: Str) {

@@ -19,7 +19,11 @@ pub type Lineup = List<Seat>
 
 pub data Seat { side: Text, bank: Text }
 
-pub data Message { name: Text }
+// The template is empty if the description gives no sample.
+pub data Message { template: List<Piece> = [] }
+
+// Part of a sample message: fixed text, or a blank that each test fills in.
+pub type Piece = text(Text) | id | payment | from | to | player(side: Text)
 
 pub data Transition {
   line: Size,
@@ -43,6 +47,10 @@ pub data Check { side: Text, text: Text }
 
 pub fn Scheme.bank(self, name: Str) -> read Bank {
   @banks.get(name) else panic("banks are declared")
+}
+
+pub fn Scheme.message(self, name: Str) -> read Message {
+  @messages.get(name) else panic("messages are declared")
 }
 
 // The event as a description words it.

@@ -1,6 +1,7 @@
 // Turns a test into a script for each side. Every script has every step, under the same number.
 import ./plan { Test }
-import ./scheme { Event, Send, Transition }
+import ./samples { Sample }
+import ./scheme { Event, Scheme, Send, Transition }
 
 // What one side does at one step.
 pub type Instruction =
@@ -46,10 +47,12 @@ pub proof fn scripts_match(steps: [Transition], side: Text, at: Size) {
 }
 
 // The script as its player reads it.
-pub fn write(title: Str, sides: [Text], test: Test, side: Str) -> Text {
-  others = sides.filter(other => other != side).map(other => "{test.player(other)} as {other}")
-  var text = "{title}\nTest {test.name}: script for {test.player(side)} as {side}\n\n"
+pub fn write(scheme: Scheme, test: Test, messages: [Sample?], side: Str) -> Text {
+  others =
+    scheme.sides.filter(other => other != side).map(other => "{test.player(other)} as {other}")
+  var text = "{scheme.title}\nTest {test.name}: script for {test.player(side)} as {side}\n\n"
   if not others.is_empty() { text += "With: {others.join(", ")}\n" }
+  text += "Payment id: {samples.payment_id(test)}\n"
   text += "This test is here to cover:\n"
   for wording in test.purpose { text += "  {wording}\n" }
   text += "\nEvery side has the same step numbers. Begin each step when the one before is done.\n\n"
@@ -59,6 +62,10 @@ pub fn write(title: Str, sides: [Text], test: Test, side: Str) -> Text {
     label = "{at + 1}. "
     indent = " ".repeat(label.size)
     text += "{label}{sentence(instruction, step.event)}\n"
+    if instruction is not :wait and messages[at] is some(sample) {
+      text += "{indent}Id {sample.id}, as in {sample.path}\n"
+    }
+
     for check in step.checks {
       if check.side == side { text += "{indent}CHECK: {check.text}\n" }
     }

@@ -20,7 +20,7 @@ fn written_for(side: Str) -> Text {
   scheme = parse(description)
   suite = plan.plan(scheme)[0]
   var text = ""
-  suite.each_test(scheme, test => text += write(scheme.title, scheme.sides, test, side))
+  suite.each_test(scheme, test => text += write(scheme, test, samples.for_test(scheme, test), side))
   text
 }
 
@@ -30,6 +30,7 @@ test "a bank's script" {
     Test T001: script for Ash as payer
 
     With: the simulator as hub, the simulator as payee
+    Payment id: T001-PAY
     This test is here to cover:
       new -> sent: payer sends pay to hub
       sent -> lost: hub sends pay to payee, dropped
@@ -39,6 +40,7 @@ test "a bank's script" {
     Every side has the same step numbers. Begin each step when the one before is done.
 
     1. SEND pay to hub.
+       Id T001-M01, as in messages/T001-M01-pay.json
     2. WAIT while hub sends pay to payee, dropped
     3. WAIT while hub times out after 20s
     4. DO the refund
@@ -53,13 +55,16 @@ test "a bank's script" {
 test "its counterparts receive, drop and time out" {
   expect written_for("hub").contains("""
     1. RECEIVE pay from payer.
+       Id T001-M01, as in messages/T001-M01-pay.json
     2. SEND pay to payee. It will be dropped on purpose.
+       Id T001-M02, as in messages/T001-M02-pay.json
     3. TIME OUT after 20s.
     4. WAIT while payer does the refund
 
     """)
   expect written_for("payee").contains("""
     2. DROP pay from hub on purpose. Don't process or answer it.
+       Id T001-M02, as in messages/T001-M02-pay.json
        CHECK: nothing is credited
     3. WAIT
     """)

@@ -1,0 +1,68 @@
+// Gives each message of a test an id, and fills in a sample of it.
+import ./plan { Test }
+import ./scheme { Piece, Scheme, Send }
+
+// `path` is relative to the folder of the script that names it.
+pub data Sample { id: Text, path: Text, contents: Text }
+
+pub fn payment_id(test: Test) -> Text { "{test.name}-PAY" }
+
+// Steps are numbered from 1 in the scripts, and so in the ids.
+fn message_id(test: Test, at: Size) -> Text { "{test.name}-M{(at + 1).zero_pad(2)}" }
+
+// The sample for each step that sends a message.
+pub fn for_test(scheme: Scheme, test: Test) -> List<Sample?> {
+  var samples = List<Sample?>()
+  for at, step in test.steps {
+    samples.push(if step.event is :send(send) { sample(scheme, test, at, send) } else { none })
+  }
+
+  samples
+}
+
+fn sample(scheme: Scheme, test: Test, at: Size, send: Send) -> Sample {
+  written = scheme.message(send.message).template
+  template = if written.is_empty() { plain_template(send.message) } else { written }
+  id = message_id(test, at)
+
+  // Only names and ids are filled in, and no format needs those escaped.
+  contents = template
+    .map(piece => match piece {
+      :text(text) => text
+      :id => id
+      :payment => payment_id(test)
+      :from => party(test, send.from)
+      :to => party(test, send.to)
+      :player(side) => party(test, side)
+    })
+    .join("")
+
+  Sample { id, path: "messages/{id}-{send.message}.{extension(contents)}", contents }
+}
+
+fn party(test: Test, side: Str) -> Text {
+  if test.bank(side) is some(bank) { bank } else { "SIM-{side}" }
+}
+
+// For a message whose description has no sample.
+fn plain_template(message: Str) -> List<Piece> {
+  [
+    :text("\{\"message\": \"{message}\", \"id\": \""),
+    :id,
+    :text(`", "payment": "`),
+    :payment,
+    :text(`", "from": "`),
+    :from,
+    :text(`", "to": "`),
+    :to,
+    :text("\"}\n"),
+  ]
+}
+
+fn extension(contents: Str) -> Str {
+  match contents.trim_start().get(0) {
+    some('<') => "xml"
+    some('{') => "json"
+    else => "txt"
+  }
+}

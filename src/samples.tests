@@ -1,0 +1,56 @@
+import ./parse { parse }
+
+const declarations = """
+  sides payer, hub, payee
+  bank Ash plays payer
+  start new
+  states sent, passed
+  finish paid
+  """
+
+// The samples of the one test that these lines make.
+fn samples_of(lines: Str) -> List<Sample?> {
+  scheme = parse("{declarations}\n{lines}")
+  var samples = List<Sample?>()
+  plan.plan(scheme)[0].each_test(scheme, test => samples.append(for_test(scheme, test)))
+  samples
+}
+
+test "a template is filled in for each step that sends it" {
+  samples = samples_of("""
+    message pay
+      | <Pay id="$\{id}" of="$\{payment}">
+      |   $\{from} $\{to} $\{player of payee} $5 $\{$}\{id}
+      |
+      | </Pay>
+    new -> sent: payer sends pay to hub
+    sent -> passed: hub does a check
+    passed -> paid: hub sends pay to payee
+    """)
+  expect samples == [
+    Sample {
+      id: "T001-M01",
+      path: "messages/T001-M01-pay.xml",
+      contents: "<Pay id=\"T001-M01\" of=\"T001-PAY\">\n  Ash SIM-hub SIM-payee $5 $\{id}\n\n</Pay>\n",
+    },
+    none,
+    Sample {
+      id: "T001-M03",
+      path: "messages/T001-M03-pay.xml",
+      contents: "<Pay id=\"T001-M03\" of=\"T001-PAY\">\n  SIM-hub SIM-payee SIM-payee $5 $\{id}\n\n</Pay>\n",
+    },
+  ]
+}
+
+test "a message with no template gets a plain sample" {
+  expect samples_of("message pay\nnew -> paid: payer sends pay to hub") == [
+    Sample {
+      id: "T001-M01",
+      path: "messages/T001-M01-pay.json",
+      contents: `{"message": "pay", "id": "T001-M01", "payment": "T001-PAY", "from": "Ash", "to": "SIM-hub"}`
+        + "\n",
+    },
+  ]
+}
+
+expect extension("0200 F23A") == "txt"
