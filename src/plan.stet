@@ -1,6 +1,6 @@
 // Decides which tests each lineup of banks takes, and why it's spared the other transitions.
 import ./scheme { Lineup, Need, Scheme, Seat, Transition }
-import ./walks { Edge, Flow, Walk }
+import ./walks { Flow, Walk }
 
 // One lineup's tests. They're numbered through all the suites, so no two share a number.
 pub data Suite { lineup: Lineup, first_number: Int, walks: List<Walk>, omissions: List<Omission> }
@@ -50,7 +50,7 @@ pub fn plan(scheme: Scheme) -> List<Suite> {
     }
   }
 
-  flow = flow_of(scheme)
+  flow = scheme.flow()
   var suites = List<Suite>(), next_number = 1
   for lineup in lineups(scheme) {
     suite = plan_suite(scheme, flow, lineup, next_number)
@@ -69,26 +69,6 @@ fn lineups(scheme: Scheme) -> List<Lineup> {
   }
 
   alone + scheme.pairings
-}
-
-// The scheme as a graph, with an edge for each transition, in the same order.
-pub fn flow_of(scheme: Scheme) -> Flow {
-  claim result.edges.size == scheme.transitions.size
-
-  var numbers = Map<Text, Size>()
-  for number, state in scheme.states { numbers[state] = number }
-  Flow {
-    start: number_of(numbers, scheme.start),
-    is_finish: scheme.states.map(state => scheme.finishes.has(state)),
-    edges: scheme.transitions.map(transition => Edge {
-      from: number_of(numbers, transition.from),
-      to: number_of(numbers, transition.to),
-    }),
-  }
-}
-
-fn number_of(numbers: Map<Text, Size>, state: Str) -> Size {
-  numbers.get(state) else panic("states are declared")
 }
 
 fn plan_suite(scheme: Scheme, flow: Flow, lineup: Lineup, first_number: Int) -> Suite {
@@ -145,9 +125,7 @@ fn omissions(flow: Flow, gaps: [Reason?], found: [Walk]) -> List<Omission> {
 
 // What a suite has to be.
 
-spec fn is_sound(scheme: Scheme, suite: Suite) -> Bool {
-  is_sound_in(scheme, flow_of(scheme), suite)
-}
+spec fn is_sound(scheme: Scheme, suite: Suite) -> Bool { is_sound_in(scheme, scheme.flow(), suite) }
 
 spec fn is_sound_in(scheme: Scheme, flow: Flow, suite: Suite) -> Bool {
   supported = scheme.transitions.map(transition => is_supported(scheme, suite.lineup, transition))

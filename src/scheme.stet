@@ -1,4 +1,5 @@
 // What an engineer describes. Every name in it has been declared, which parse.stet sees to.
+import ./walks { Edge, Flow }
 
 pub data Scheme {
   title: Text = "Payment certification",
@@ -51,6 +52,26 @@ pub fn Scheme.bank(self, name: Str) -> read Bank {
 
 pub fn Scheme.message(self, name: Str) -> read Message {
   @messages.get(name) else panic("messages are declared")
+}
+
+// The scheme as a graph, with an edge for each transition, in the same order.
+pub fn Scheme.flow(self) -> Flow {
+  claim result.edges.size == @transitions.size
+
+  var numbers = Map<Text, Size>()
+  for number, state in @states { numbers[state] = number }
+  Flow {
+    start: number_of(numbers, @start),
+    is_finish: @states.map(state => @finishes.has(state)),
+    edges: @transitions.map(transition => Edge {
+      from: number_of(numbers, transition.from),
+      to: number_of(numbers, transition.to),
+    }),
+  }
+}
+
+fn number_of(numbers: Map<Text, Size>, state: Str) -> Size {
+  numbers.get(state) else panic("states are declared")
 }
 
 // The event as a description words it.
