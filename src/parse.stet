@@ -1,4 +1,5 @@
 // Reads a description, a line at a time. README.md gives the format.
+import ./references { Reference, Unmet }
 import ./scheme { Bank, Check, Event, Lineup, Message, Need, Piece, Scheme, Seat, Send, Transition }
 
 // What's wrong with a description, and on which line if it's on one.
@@ -28,7 +29,24 @@ pub fn parse(text: Str) -> Scheme {
   if parser.scheme.start.is_empty() { fail missing("start state") }
   if parser.scheme.finishes.is_empty() { fail missing("finish state") }
   if parser.scheme.banks.is_empty() { fail missing("bank") }
+  if references.first_unmet(parser.scheme) is some(unmet) { fail too_early(parser.scheme, unmet) }
   parser.scheme
+}
+
+fn too_early(scheme: Scheme, unmet: Unmet) -> Mistake {
+  Reference { message, from, to, is_either_way } = unmet.reference
+  sides = if is_either_way { "between {from} and {to}" } else { "from {from} to {to}" }
+  lines = unmet.route.map(index => "{scheme.transitions[index].line}")
+  how = if lines.is_empty() {
+    "it can come first"
+  } else {
+    "there's none on the way by lines: {lines.join(", ")}"
+  }
+
+  Mistake {
+    line: scheme.transitions[unmet.transition].line,
+    message: "this needs an earlier {message} {sides}, but {how}",
+  }
 }
 
 fn missing(what: Str) -> Mistake { Mistake { line: none, message: "there's no {what}" } }
@@ -154,12 +172,15 @@ fn Parser.read_sample(edit self, line: Str) {
 fn Parser.read_blank(self, blank: Str) -> Piece {
   match words_of(blank) {
     ["id"] => :id
+    ["id", "of", message] => :id_of(@known(:message, message))
     ["payment"] => :payment
     ["from"] => :from
     ["to"] => :to
     ["player", "of", side] => :player(@known(:side, side))
     ["$"] => :text("$")
-    else => fail @mistake("`{blank}` isn't one of id, payment, from, to and player of SIDE")
+    else => fail @mistake(
+      "`{blank}` isn't one of id, id of MESSAGE, payment, from, to and player of SIDE"
+    )
   }
 }
 
@@ -179,10 +200,22 @@ fn Parser.read_transition(edit self, line: Str) {
 }
 
 fn Parser.read_event(self, text: Str) -> Event {
-  match words_of(text) {
-    [from, "sends", message, "to", to] => :send(@read_send(from, message, to))
-    [from, "sends", message, "to", to, "dropped"] =>
-      :send(Send { ..@read_send(from, message, to), is_dropped: true })
+  words = words_of(text)
+  match words {
+    [from, "sends" | "resends", message, "to", to]
+        | [from, "sends" | "resends", message, "to", to, "dropped"] => {
+      if from == to {
+        fail @mistake("{@known(:side, from)} can't send a message to itself")
+      }
+
+      :send(Send {
+        from: @known(:side, from),
+        message: @known(:message, message),
+        to: @known(:side, to),
+        is_duplicate: words[1] == "resends",
+        is_dropped: words is [_, _, _, _, _, "dropped"],
+      })
+    }
     [side, "times", "out", "after", limit] => {
       if not is_time_limit(limit) {
         fail @mistake("expected a time such as 500ms, 20s, 5m or 2h")
@@ -195,14 +228,6 @@ fn Parser.read_event(self, text: Str) -> Event {
       "expected `SIDE sends MESSAGE to SIDE`, `SIDE times out after TIME` or `SIDE does TEXT`"
     )
   }
-}
-
-fn Parser.read_send(self, from: Str, message: Str, to: Str) -> Send {
-  if from == to {
-    fail @mistake("{@known(:side, from)} can't send a message to itself")
-  }
-
-  Send { from: @known(:side, from), message: @known(:message, message), to: @known(:side, to) }
 }
 
 fn Parser.read_needs(edit self, features: [Str], side: Text?) {

@@ -23,6 +23,8 @@ test "each kind of transition reads back as it was written" {
   line = each(
     "new -> sent: payer sends pay to hub",
     "new -> sent: payer sends pay to hub, dropped",
+    "sent -> sent: payer resends pay to hub",
+    "sent -> sent: payer resends pay to hub, dropped",
     "sent -> new: hub times out after 20s",
     "sent -> paid: hub does the booking: debit, then credit",
   )
@@ -123,4 +125,17 @@ test "mistakes in a sample are refused" {
   expect mistake_with(`| ${id`) == "8: a `$\{` has no `}`"
   expect mistake_with(`| ${amount}`).starts_with("8: `amount` isn't one of id, ")
   expect mistake_with(`| ${player of payee}`) == "8: no side named `payee` is declared above"
+}
+
+test "a message can't be repeated or quoted where it may not have been sent" {
+  expect mistake_with("new -> paid: payer resends pay to hub")
+    == "8: this needs an earlier pay from payer to hub, but it can come first"
+  expect mistake_with("""
+    new -> sent: payer sends pay to hub
+    new -> sent: hub sends pay to payer
+    sent -> paid: payer resends pay to hub
+    """)
+    == "10: this needs an earlier pay from payer to hub, but there's none on the way by lines: 9"
+  expect mistake_with("message ok\n| $\{id of pay}\nnew -> paid: hub sends ok to payer")
+    == "10: this needs an earlier pay between hub and payer, but it can come first"
 }

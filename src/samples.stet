@@ -1,5 +1,6 @@
 // Gives each message of a test an id, and fills in a sample of it.
 import ./plan { Test }
+import ./references
 import ./scheme { Piece, Scheme, Send }
 
 // `path` is relative to the folder of the script that names it.
@@ -10,11 +11,18 @@ pub fn payment_id(test: Test) -> Text { "{test.name}-PAY" }
 // Steps are numbered from 1 in the scripts, and so in the ids.
 fn message_id(test: Test, at: Size) -> Text { "{test.name}-M{(at + 1).zero_pad(2)}" }
 
-// The sample for each step that sends a message.
+// The sample for each step that sends a message. A duplicate has its original's, id and all.
 pub fn for_test(scheme: Scheme, test: Test) -> List<Sample?> {
   var samples = List<Sample?>()
   for at, step in test.steps {
-    samples.push(if step.event is :send(send) { sample(scheme, test, at, send) } else { none })
+    next: Sample? = match step.event {
+      :send(send) if send.is_duplicate =>
+        samples[references.repeated_by(send).latest_in(test.steps[..at])]
+      :send(send) => sample(scheme, test, at, send)
+      :timeout(_, _) | :action(_, _) => none
+    }
+
+    samples.push(next)
   }
 
   samples
@@ -30,6 +38,8 @@ fn sample(scheme: Scheme, test: Test, at: Size, send: Send) -> Sample {
     .map(piece => match piece {
       :text(text) => text
       :id => id
+      :id_of(message) =>
+        message_id(test, references.quoted_by(send, message).latest_in(test.steps[..at]))
       :payment => payment_id(test)
       :from => party(test, send.from)
       :to => party(test, send.to)

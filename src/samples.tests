@@ -54,3 +54,32 @@ test "a message with no template gets a plain sample" {
 }
 
 expect extension("0200 F23A") == "txt"
+
+test "a duplicate repeats the latest original that went the same way" {
+  samples = samples_of("""
+    message pay
+    states second, back, again
+    new -> sent: payer sends pay to hub
+    sent -> second: payer sends pay to hub, dropped
+    second -> back: hub sends pay to payer
+    back -> again: payer resends pay to hub
+    again -> paid: payer resends pay to hub
+    """)
+  expect samples.map(sample => sample?.id else "")
+    == ["T001-M01", "T001-M02", "T001-M03", "T001-M02", "T001-M02"]
+  expect samples[3] == samples[1] and samples[4] == samples[1]
+}
+
+test "a reply quotes the id that passed between the same two sides" {
+  samples = samples_of("""
+    message pay
+    message status
+      | $\{id of pay}
+    states answered
+    new -> sent: payer sends pay to hub
+    sent -> passed: hub sends pay to payee
+    passed -> answered: payee sends status to hub
+    answered -> paid: hub sends status to payer
+    """)
+  expect samples[2]?.contents == "T001-M02\n" and samples[3]?.contents == "T001-M01\n"
+}

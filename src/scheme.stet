@@ -24,7 +24,7 @@ pub data Seat { side: Text, bank: Text }
 pub data Message { template: List<Piece> = [] }
 
 // Part of a sample message: fixed text, or a blank that each test fills in.
-pub type Piece = text(Text) | id | payment | from | to | player(side: Text)
+pub type Piece = text(Text) | id | payment | from | to | player(side: Text) | id_of(message: Text)
 
 pub data Transition {
   line: Size,
@@ -41,7 +41,13 @@ pub data Need { feature: Text, side: Text? }
 pub type Event = send(Send) | timeout(side: Text, limit: Text) | action(side: Text, what: Text)
 
 // `from` and `to` are sides. A dropped message is sent, and then discarded by the side it's for.
-pub data Send { from: Text, to: Text, message: Text, is_dropped: Bool = false } where from != to
+pub data Send {
+  from: Text,
+  to: Text,
+  message: Text,
+  is_duplicate: Bool = false,
+  is_dropped: Bool = false,
+} where from != to
 
 // Something that a side has to confirm after a transition, for the test to pass.
 pub data Check { side: Text, text: Text }
@@ -79,7 +85,8 @@ pub fn Event.wording(self) -> Text {
   match self {
     :send(send) => {
       fate = if send.is_dropped { ", dropped" } else { "" }
-      "{send.from} sends {send.message} to {send.to}{fate}"
+      verb = if send.is_duplicate { "resends" } else { "sends" }
+      "{send.from} {verb} {send.message} to {send.to}{fate}"
     }
     :timeout(side, limit) => "{side} times out after {limit}"
     :action(side, what) => "{side} does {what}"

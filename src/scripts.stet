@@ -81,12 +81,16 @@ fn sentence(instruction: Instruction, event: Event) -> Text {
   match instruction {
     :send(send) => {
       warning = if send.is_dropped { " It will be dropped on purpose." } else { "" }
-      "SEND {send.message} to {send.to}.{warning}"
+      "SEND {noun(send)} to {send.to}.{warning}"
     }
-    :receive(send) => "RECEIVE {send.message} from {send.from}."
-    :drop(send) => "DROP {send.message} from {send.from} on purpose. Don't process or answer it."
+    :receive(send) => "RECEIVE {noun(send)} from {send.from}."
+    :drop(send) => "DROP {noun(send)} from {send.from} on purpose. Don't process or answer it."
     :time_out(limit) => "TIME OUT after {limit}."
     :act(what) => "DO {what}"
     :wait => "WAIT while {event.wording()}"
   }
+}
+
+fn noun(send: Send) -> Text {
+  if send.is_duplicate { "an exact duplicate of {send.message}" } else { send.message }
 }

@@ -69,3 +69,9 @@ test "its counterparts receive, drop and time out" {
     3. WAIT
     """)
 }
+
+test "a duplicate is called one at both ends" {
+  send = Send { from: "payer", to: "hub", message: "pay", is_duplicate: true }
+  expect sentence(:send(send), :send(send)) == "SEND an exact duplicate of pay to hub."
+  expect sentence(:receive(send), :send(send)) == "RECEIVE an exact duplicate of pay from payer."
+}

@@ -65,6 +65,12 @@ pub fn finishing(flow: Flow, is_open: [Bool]) -> List<Bool> {
   routes_to_finish(flow, is_open).has_route()
 }
 
+// The edges of a shortest route from the start to a state that's reached.
+pub fn route_to(flow: Flow, is_open: [Bool], state: Size) -> List<Size> {
+  var back = routes_back_to_start(flow, is_open), is_covered = List.filled(flow.edges.size, false)
+  back.follow(state, edit is_covered).reversed()
+}
+
 // Returns a shortest route from a state that has one, and marks its edges as covered. Where there's
 // a choice, it takes an edge that isn't covered yet, so that fewer walks are needed.
 fn Routes.follow(edit self, from: Size, edit is_covered: [Bool]) -> List<Size> {
