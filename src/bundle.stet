@@ -8,6 +8,7 @@ import ./scripts
 // Passes `save` each file's path and text, one at a time, since together they can be large.
 pub fn each_file<E>(scheme: Scheme, suites: [Suite], save: fn(Str, Str) fails E) {
   save("coverage.txt", report.coverage(scheme, suites))
+  save("coverage.csv", report.spreadsheet(scheme, suites))
   for suite in suites {
     suite.each_test(scheme, test => {
       for path, text in files_of(scheme, test) { save(path, text) }

@@ -1,4 +1,5 @@
 // These tests run the real main on a simulated machine.
+import csv
 import server/scenarios {
   CommandResult, check_all_or_nothing, check_concurrent, read_file, run_command, start_command,
   write_file,
@@ -105,6 +106,17 @@ test "each player's folder gets its scripts and samples" with scenarios {
     sample = read_file("o/banks/Ash/messages/T002-M01-pay.json")
     expect sample is not none and read_file("o/simulator/messages/T002-M01-pay.json") == sample
     expect read_file("o/banks/Elm/messages/T002-M01-pay.json") is none
+  })
+}
+
+test "the spreadsheet has a row for each step and each omission" with scenarios {
+  with_tool(() => {
+    expect run_command("in --out o").exit_code == 0
+    rows = csv.rows(read_file("o/coverage.csv") else "", ',').map(row => row.join("|"))
+    expect rows.size == 17
+    expect rows[0] == "banks|test|step|number|line|transition|why left out"
+    expect rows[4] == "Ash as payer|T002|1|2|14|new -> lost: payer sends pay to payee, dropped|"
+    expect rows[6] == "Ash as payer|||6|19|paid -> returned: payee does a refund|Ash lacks refund"
   })
 }
 

@@ -1,4 +1,5 @@
 // Says what each test covers, and what no test does.
+import csv
 import unicode
 import ./plan { Reason, Suite }
 import ./scheme { Lineup, Scheme }
@@ -100,6 +101,30 @@ fn suite_section(scheme: Scheme, suite: Suite) -> Text {
 fn features_of(scheme: Scheme, walk: Walk) -> Text {
   features = walk.flat_map(index => scheme.transitions[index].needs.map(need => need.feature))
   if features.is_empty() { "-" } else { Set.of(features).keys().join(", ") }
+}
+
+// The coverage again for a spreadsheet: a row for each step of each test, and for each omission.
+pub fn spreadsheet(scheme: Scheme, suites: [Suite]) -> Text {
+  var sheet = csv.Writer.for_people(',')
+  sheet.write_row(["banks", "test", "step", "number", "line", "transition", "why left out"])
+  for suite in suites {
+    banks = lineup_name(suite.lineup)
+    for at, walk in suite.walks {
+      for step, index in walk {
+        place: List<Text> = [banks, suite.test_name(at), "{step + 1}"]
+        sheet.write_row(place + transition_row(scheme, index) + [""])
+      }
+    }
+
+    for omission in suite.omissions {
+      place: List<Text> = [banks, "", ""]
+      sheet.write_row(
+        place + transition_row(scheme, omission.transition) + [explain(omission.reason)]
+      )
+    }
+  }
+
+  "\u{feff}{sheet.take_text()}"  // Excel needs the mark to read UTF-8.
 }
 
 // Lines the cells up in columns, and indents them.
