@@ -145,6 +145,15 @@ test "two runs at once don't mix their files" with scenarios {
   })
 }
 
+test "a feature that only the simulator needs isn't shown against a bank" with scenarios {
+  with_tool(() => {
+    write_file("in", description.replace("needs recall", "needs recall of payer"))
+    report = run_command("in").stdout
+    expect report.contains("T001  returned  recall of payer  1* 4* 5*")
+    expect report.contains("T003  returned  -         1* 4* 5*")
+  })
+}
+
 test "a bank that can take no test is told so" with scenarios {
   with_tool(() => {
     write_file("empty", "sides a\nbank Ash plays a\nstart new\nfinish paid")

@@ -87,8 +87,7 @@ fn missing_feature(scheme: Scheme, lineup: Lineup, transition: Transition) -> Re
 
   for need in transition.needs {
     for seat in lineup {
-      applies = need.side is none or need.side == seat.side
-      if applies and not scheme.bank(seat.bank).features.has(need.feature) {
+      if need.applies_to(seat) and not scheme.bank(seat.bank).features.has(need.feature) {
         return :lacks(seat.bank, need.feature)
       }
     }

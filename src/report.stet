@@ -80,7 +80,7 @@ fn suite_section(scheme: Scheme, suite: Suite) -> Text {
     tests.push([
       suite.test_name(at),
       scheme.transitions[walk[walk.size - 1]].to,
-      features_of(scheme, walk),
+      features_of(scheme, suite.lineup, walk),
       walk.map(index => "{index + 1}{if unique.has(index) { "*" } else { "" }}").join(" "),
     ])
   }
@@ -98,8 +98,12 @@ fn suite_section(scheme: Scheme, suite: Suite) -> Text {
   text
 }
 
-fn features_of(scheme: Scheme, walk: Walk) -> Text {
-  features = walk.flat_map(index => scheme.transitions[index].needs.map(need => need.feature))
+// The features that the walk needs of its banks, leaving out those it needs only of the simulator.
+fn features_of(scheme: Scheme, lineup: Lineup, walk: Walk) -> Text {
+  features = walk
+    .flat_map(index => scheme.transitions[index].needs)
+    .filter(need => lineup.any(seat => need.applies_to(seat)))
+    .map(need => if need.side is some(side) { "{need.feature} of {side}" } else { need.feature })
   if features.is_empty() { "-" } else { Set.of(features).keys().join(", ") }
 }
 

@@ -60,6 +60,8 @@ pub fn Scheme.message(self, name: Str) -> read Message {
   @messages.get(name) else panic("messages are declared")
 }
 
+pub fn Need.applies_to(self, seat: Seat) -> Bool { @side is none or @side == seat.side }
+
 // The scheme as a graph, with an edge for each transition, in the same order.
 pub fn Scheme.flow(self) -> Flow {
   claim result.edges.size == @transitions.size
