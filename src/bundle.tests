@@ -187,3 +187,20 @@ test "the written files keep the spec's rules" (case: Case) {
 
   expect files.count((path, _) => path.ends_with(".txt") and path != "coverage.txt") == script_count
 }
+
+const example: [u8] = embed "../examples/instant.txt"
+
+test "a damaged description is refused or written, and never crashes" (
+  position: u16,
+  new_byte: u8?,
+  lost_line: u8,
+) {
+  var lines = example.utf8_lossy().lines().map(line => Text(line))
+  _ = lines.remove(Int(lost_line) % lines.size)
+  var damaged = lines.join("\n").into_bytes()
+  at = Int(position) % damaged.size
+  if new_byte is some(byte) { damaged[at] = byte } else { damaged.truncate(at) }
+
+  scheme = parse(damaged.utf8_lossy()) catch _ { return }
+  each_file(scheme, plan.plan(scheme), (_, text) => { expect text.ends_with("\n") })
+}

@@ -13,15 +13,16 @@ pub fn lineup_name(lineup: Lineup) -> Text {
 pub fn summary(scheme: Scheme, suites: [Suite]) -> Text {
   total = scheme.transitions.size
   untested = untested_rows(scheme, suites)
+  covered = (total - untested.size).with_commas()
   tests = suites.sum(suite => suite.walks.size).with_noun("test", "tests")
   rows: List<List<Text>> = suites.map(suite => [
     lineup_name(suite.lineup),
-    "{suite.walks.size}",
-    "{total - suite.omissions.size}",
+    suite.walks.size.with_commas(),
+    (total - suite.omissions.size).with_commas(),
   ])
 
   var text = "{scheme.title}\n"
-  text += "{tests}, covering {total - untested.size} of {total.with_noun("transition", "transitions")}\n\n"
+  text += "{tests}, covering {covered} of {total.with_noun("transition", "transitions")}\n\n"
   text += table_of(["Banks", "Tests", "Transitions"], rows)
   if not untested.is_empty() {
     text += "\nIn no script\n{table_of(["No.", "Line", "Transition", "Why"], untested)}"

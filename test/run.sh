@@ -18,15 +18,29 @@ expect_text() {
   grep -qF -- "$2" "$1" || { echo "expected '$2' in $1, but got: $(cat "$1")"; exit 1; }
 }
 
-cat > in <<'END'
-sides payer
-bank Ash plays payer
-start new
-finish paid
-new -> paid: payer does the payment
-END
-expect_exit 0 "$PROGRAM" in
-expect_text out '1 test, covering 1 of 1 transition'
+example=$(dirname "$0")/../examples/instant.txt
+expect_exit 0 "$PROGRAM" "$example"
+expect_text out '39 tests, covering 25 of 25 transitions'
+mv out report
+
+mkdir scripts
+expect_exit 0 "$PROGRAM" "$example" --out scripts
+diff report scripts/coverage.txt
+expect_text scripts/banks/Alder/T002-sender.txt '6. SEND recall-request to switch.'
+expect_text scripts/banks/Alder/messages/T001-M05-acceptance.xml '<OrgnlMsgId>T001-M01<'
+if grep -q recall scripts/banks/Birch/*.txt scripts/banks/Cedar/*.txt; then
+  echo "a bank without recalls is tested on them"
+  exit 1
+fi
+
+# A second run writes the same files, but not over the first's.
+expect_exit 3 "$PROGRAM" "$example" --out scripts
+expect_exit 0 "$PROGRAM" "$example" --out again
+diff -r scripts again
+
+echo 'start' > bad
+expect_exit 1 "$PROGRAM" bad
+expect_text err 'bad:1: expected `start NAME`'
 
 expect_exit 2 "$PROGRAM" missing
 expect_text err 'no such file or folder'
