@@ -21,3 +21,18 @@
    a transition that no other test with the same players does.
 6. A duplicate is an exact copy of a message sent earlier in the test. No other two share an id.
 7. The output folder is one whole run's work, and no file of the user's is ever replaced.
+
+## Other rules
+- Transitions that are left out don't change the exit code, and nor does a bank that gets no tests.
+- A description is refused if a payment could reach a `resends`, or a sample's `${id of MESSAGE}`,
+  before any such message was sent. A dropped message counts as sent.
+- Only a description's first mistake is reported.
+- Two names of one kind can't differ only in case, since some become file names.
+- Tests are numbered from T001 through the whole run: banks in the order declared, and then the
+  pairings. The same description always gives the same files, but an edit may renumber the tests.
+- A bank's tests cover the transitions between other sides too. Its script says to wait at those.
+- A transition that a longer test takes on its way gets no test of its own, so there may be no test
+  of just the plain, successful payment.
+- A sample is saved as .xml if it starts with `<`, as .json if with `{`, and otherwise as .txt.
+  It isn't checked against any schema.
+- The folder that holds the output folder has to exist, and the output folder can't be named as `.`.
