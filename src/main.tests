@@ -135,6 +135,7 @@ test "a folder that has files is left alone" with scenarios {
 }
 
 test "whatever fails, the folder is whole or absent" with scenarios {
+  set_time_limit(120s)  // It runs the tool again for each fault at each file operation.
   with_tool(() => check_all_or_nothing("in --out o"))
 }
 
