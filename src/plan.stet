@@ -38,7 +38,7 @@ pub fn Test.bank(self, side: Str) -> Str? { @lineup.first_where(seat => seat.sid
 pub fn Test.player(self, side: Str) -> Str { @bank(side) else "the simulator" }
 
 pub fn plan(scheme: Scheme) -> List<Suite> {
-  claim result.map(suite => suite.lineup) == lineups(scheme)
+  claim are_all_lineups(scheme, result.map(suite => suite.lineup))
   claim every suite in result { is_sound(scheme, suite) }
 
   // No bank meets a feature that it lacks, at any step of any test.
@@ -63,6 +63,8 @@ pub fn plan(scheme: Scheme) -> List<Suite> {
 
 // Each bank alone on each side that it plays, and then the pairings.
 fn lineups(scheme: Scheme) -> List<Lineup> {
+  claim are_all_lineups(scheme, result)
+
   var alone = List<Lineup>()
   for name, bank in scheme.banks {
     for side in bank.sides { alone.push([Seat { side, bank: name }]) }
@@ -122,7 +124,20 @@ fn omissions(flow: Flow, gaps: [Reason?], found: [Walk]) -> List<Omission> {
   omitted
 }
 
-// What a suite has to be.
+// What a plan has to be.
+
+// Whether these are each bank alone on each side that it plays, each pairing, and nothing else.
+spec fn are_all_lineups(scheme: Scheme, found: [Lineup]) -> Bool {
+  (every name, bank in scheme.banks {
+    every side in bank.sides { found.has([Seat { side, bank: name }]) }
+  })
+    and (every pairing in scheme.pairings { found.has(pairing) })
+    and every lineup in found { scheme.pairings.has(lineup) or is_bank_alone(scheme, lineup) }
+}
+
+spec fn is_bank_alone(scheme: Scheme, lineup: Lineup) -> Bool {
+  lineup is [seat] and scheme.banks.get(seat.bank) is some(bank) and bank.sides.has(seat.side)
+}
 
 spec fn is_sound(scheme: Scheme, suite: Suite) -> Bool { is_sound_in(scheme, scheme.flow(), suite) }
 

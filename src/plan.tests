@@ -24,13 +24,20 @@ const description = """
 
 fn suites() -> List<Suite> { plan(parse(description)) }
 
+// The lineups that get a suite, once these lines are added to the description.
+fn lineups_with(lines: Str) -> List<Text> {
+  plan(parse("{description}\n{lines}"))
+    .map(suite => suite.lineup.map(seat => "{seat.bank} {seat.side}").join(", "))
+}
+
 fn reasons(suite: Suite) -> List<(Size, Reason)> {
   suite.omissions.map(omission => (omission.transition, omission.reason))
 }
 
 test "each bank is tested on each of its sides, and then in its pairings" {
-  expect suites().map(suite => suite.lineup.map(seat => "{seat.bank} {seat.side}").join(", "))
-    == ["Ash payer", "Ash payee", "Elm payee", "Ash payer, Elm payee"]
+  expect lineups_with("") == ["Ash payer", "Ash payee", "Elm payee", "Ash payer, Elm payee"]
+  expect lineups_with("pair Ash as payee, Ash as payer")
+    == ["Ash payer", "Ash payee", "Elm payee", "Ash payer, Elm payee", "Ash payee, Ash payer"]
 }
 
 test "a need of one side holds back only the bank on that side" {
