@@ -28,6 +28,7 @@
   before any such message was sent. A dropped message counts as sent.
 - Only a description's first mistake is reported.
 - Two names of one kind can't differ only in case, since some become file names.
+- A `pair` line that puts the same banks on the same sides as an earlier one adds no tests.
 - Tests are numbered from T001 through the whole run: banks in the order declared, and then the
   pairings. The same description always gives the same files, but an edit may renumber the tests.
 - A bank's tests cover the transitions between other sides too. Its script says to wait at those.

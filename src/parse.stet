@@ -17,6 +17,8 @@ type Parser {
   has_title: Bool = false,
   // Each name, found by its lower case. Some become file names, where case may not count.
   names: Map<(Kind, Text), Text> = Map(),
+  // The pairings so far, each sorted by side, so that a repeat is found in any order.
+  paired: Set<Lineup> = Set(),
 }
 
 pub fn parse(text: Str) -> Scheme {
@@ -146,6 +148,9 @@ fn Parser.read_pairing(edit self, words: [Str]) {
   }
 
   if lineup.size < 2 { fail @mistake(form) }
+  seats = lineup.sorted_by(seat => seat.side[..])
+  if @paired.has(seats) { return }  // The same players would take each test twice.
+  @paired.add(seats)
   @scheme.pairings.push(lineup)
 }
 

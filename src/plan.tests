@@ -40,6 +40,11 @@ test "each bank is tested on each of its sides, and then in its pairings" {
     == ["Ash payer", "Ash payee", "Elm payee", "Ash payer, Elm payee", "Ash payee, Ash payer"]
 }
 
+test "a pairing that's repeated is tested once" {
+  repeat = each("pair Ash as payer, Elm as payee", "pair Elm as payee, Ash as payer")
+  expect lineups_with(repeat) == lineups_with("")
+}
+
 test "a need of one side holds back only the bank on that side" {
   expect suites().map(suite => suite.walks)
     == [[[0, 1, 2], [3, 0]], [[0, 1, 2]], [[3, 0]], [[3, 0]]]
