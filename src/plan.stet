@@ -1,5 +1,5 @@
 // Decides which tests each lineup of banks takes, and why it's spared the other transitions.
-import ./scheme { Lineup, Need, Scheme, Seat, Transition }
+import ./scheme { Lineup, Need, Scheme, Seat, Transition, is_graph_of, walks_are_paths }
 import ./walks { Flow, Walk }
 
 // One lineup's tests. They're numbered through all the suites, so no two share a number.
@@ -75,11 +75,19 @@ fn lineups(scheme: Scheme) -> List<Lineup> {
 
 fn plan_suite(scheme: Scheme, flow: Flow, lineup: Lineup, first_number: Int) -> Suite {
   require flow.edges.size == scheme.transitions.size
+  proved require is_graph_of(scheme, flow)
   claim result.lineup == lineup
-  claim is_sound_in(scheme, flow, result)
+  claim is_sound(scheme, result)
 
   gaps = scheme.transitions.map(transition => missing_feature(scheme, lineup, transition))
-  found = walks.cover(flow, gaps.map(gap => gap is none))
+  is_open = gaps.map(gap => gap is none)
+  found = walks.cover(flow, is_open)
+  prove every walk: Walk {
+    walks.is_walk(flow, is_open, walk) == can_take(scheme, lineup, walk)
+  } by {
+    walks_are_paths(scheme, flow, is_open, walk)
+  }
+
   Suite { lineup, first_number, omissions: omissions(flow, gaps, found), walks: found }
 }
 
@@ -139,13 +147,22 @@ spec fn is_bank_alone(scheme: Scheme, lineup: Lineup) -> Bool {
   lineup is [seat] and scheme.banks.get(seat.bank) is some(bank) and bank.sides.has(seat.side)
 }
 
-spec fn is_sound(scheme: Scheme, suite: Suite) -> Bool { is_sound_in(scheme, scheme.flow(), suite) }
-
-spec fn is_sound_in(scheme: Scheme, flow: Flow, suite: Suite) -> Bool {
-  supported = scheme.transitions.map(transition => is_supported(scheme, suite.lineup, transition))
-  (every walk in suite.walks { walks.is_walk(flow, supported, walk) })
-    and walks.misses_nothing(flow, supported, suite.walks)
+// Whether each test can happen, no transition is missed that could be in one, and the rest are
+// listed.
+spec fn is_sound(scheme: Scheme, suite: Suite) -> Bool {
+  (every walk in suite.walks { can_take(scheme, suite.lineup, walk) })
+    and (every possible: Walk {
+      if can_take(scheme, suite.lineup, possible) {
+        every index in possible { suite.walks.any(walk => walk.has(index)) }
+      }
+    })
     and lists_the_rest(scheme.transitions.size, suite.walks, suite.omissions)
+}
+
+// Whether the walk leads from the described start to a described finish, with the banks' features.
+spec fn can_take(scheme: Scheme, lineup: Lineup, walk: [Size]) -> Bool {
+  scheme.is_path(walk)
+    and every index in walk { is_supported(scheme, lineup, scheme.transitions[index]) }
 }
 
 spec fn is_supported(scheme: Scheme, lineup: Lineup, transition: Transition) -> Bool {

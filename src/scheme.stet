@@ -64,10 +64,15 @@ pub fn Need.applies_to(self, seat: Seat) -> Bool { @side is none or @side == sea
 
 // The scheme as a graph, with an edge for each transition, in the same order.
 pub fn Scheme.flow(self) -> Flow {
-  claim result.edges.size == @transitions.size
+  claim is_graph_of(self, result)
 
   var numbers = Map<Text, Size>()
-  for number, state in @states { numbers[state] = number }
+  for number, state in @states {
+    invariant every name, found in numbers { is_number_of(@states[..number], found, name) }
+
+    numbers[state] = number
+  }
+
   Flow {
     start: number_of(numbers, @start),
     is_finish: @states.map(state => @finishes.has(state)),
@@ -80,6 +85,49 @@ pub fn Scheme.flow(self) -> Flow {
 
 fn number_of(numbers: Map<Text, Size>, state: Str) -> Size {
   numbers.get(state) else panic("states are declared")
+}
+
+// Whether the graph is the scheme with a number in place of each state's name.
+pub spec fn is_graph_of(scheme: Scheme, flow: Flow) -> Bool {
+  flow.is_finish.size == scheme.states.size
+    and flow.edges.size == scheme.transitions.size
+    and is_number_of(scheme.states, flow.start, scheme.start)
+    and (every number, state in scheme.states {
+      flow.is_finish[number] == scheme.finishes.has(state)
+    })
+    and every index, edge in flow.edges {
+      is_number_of(scheme.states, edge.from, scheme.transitions[index].from)
+        and is_number_of(scheme.states, edge.to, scheme.transitions[index].to)
+    }
+}
+
+// A state's number is its last place in the list, so it has only one.
+spec fn is_number_of(states: [Text], number: Int, state: Text) -> Bool {
+  0 <= number < states.size
+    and states[number] == state
+    and every later in number + 1..states.size { states[later] != state }
+}
+
+// Whether a payment can take these transitions, one after another from the start.
+pub spec fn Scheme.can_begin_with(self, route: [Size]) -> Bool {
+  route.size > 0
+    and (every index in route { index < @transitions.size })
+    and @transitions[route[0]].from == @start
+    and every at in 1..route.size {
+      @transitions[route[at - 1]].to == @transitions[route[at]].from
+    }
+}
+
+// Whether these transitions lead from the start to a finish.
+pub spec fn Scheme.is_path(self, route: [Size]) -> Bool {
+  @can_begin_with(route) and @finishes.has(@transitions[route[route.size - 1]].to)
+}
+
+// The graph's walks are the scheme's paths, so what's proved of one holds of the other.
+pub proof fn walks_are_paths(scheme: Scheme, flow: Flow, is_open: [Bool], walk: [Size]) {
+  require is_graph_of(scheme, flow), is_open.size == flow.edges.size
+  claim walks.is_walk(flow, is_open, walk)
+    == (scheme.is_path(walk) and every index in walk { is_open[index] })
 }
 
 // The event as a description words it.
