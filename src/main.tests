@@ -155,6 +155,26 @@ test "a feature that only the simulator needs isn't shown against a bank" with s
   })
 }
 
+test "a transition that only a later bank can take is in a script" with scenarios {
+  with_tool(() => {
+    write_file("in", description.replace("Elm plays payee", "Elm plays payee\nsupports refund"))
+    expect run_command("in --out o").stdout == """
+      Small payment
+      4 tests, covering 6 of 8 transitions
+
+        Banks         Tests  Transitions
+        Ash as payer  2      5
+        Elm as payee  2      4
+
+      In no script
+        No.  Line  Transition                        Why
+        7    22    new -> stuck: payer does nothing  no finish can be reached after it
+        8    23    orphan -> paid: payee does magic  it can't be reached from the start
+
+      """
+  })
+}
+
 test "a bank that can take no test is told so" with scenarios {
   with_tool(() => {
     write_file("empty", "sides a\nbank Ash plays a\nstart new\nfinish paid")

@@ -46,23 +46,54 @@ fn transition_row(scheme: Scheme, index: Size) -> List<Text> {
   ["{index + 1}", "{transition.line}", transition.wording()]
 }
 
-fn untested_rows(scheme: Scheme, suites: [Suite]) -> List<List<Text>> {
-  var omitted_by = List.filled(scheme.transitions.size, 0)
-  for suite in suites {
-    for omission in suite.omissions { omitted_by[omission.transition] += 1 }
+// The transitions that no test takes, in order.
+fn in_no_script(scheme: Scheme, suites: [Suite]) -> List<Size> {
+  claim every index in result { index < scheme.transitions.size }
+  claim every index in 0..scheme.transitions.size { result.has(index) != is_tested(suites, index) }
+
+  // None comes twice, so the headline can count them.
+  claim every at in 1..result.size { result[at - 1] < result[at] }
+
+  var tested = Set<Size>()
+  for at, suite in suites {
+    invariant every index: Size { tested.has(index) == is_tested(suites[..at], index) }
+
+    tested.add_all(walks.edges_of(suite.walks))
   }
 
-  first = suites.first() else panic("a scheme has a bank, and a bank plays a side")
-  first.omissions
-    .filter(omission => omitted_by[omission.transition] == suites.size)
-    .map(omission => {
-      why = match omission.reason {
-        :unreachable | :dead_end => explain(omission.reason)
-        :lacks(_, _) | :cut_off => "no bank has the features for a walk through it"
-      }
+  var untested = List<Size>()
+  for index in 0..scheme.transitions.size {
+    invariant every other: Size {
+      untested.has(other) == (other < index and not tested.has(other))
+    }
 
-      transition_row(scheme, omission.transition) + [why]
-    })
+    if not tested.has(index) { untested.push(index) }
+  }
+
+  untested
+}
+
+spec fn is_tested(suites: [Suite], index: Int) -> Bool {
+  suites.any(suite => suite.walks.any(walk => walk.has(index)))
+}
+
+fn untested_rows(scheme: Scheme, suites: [Suite]) -> List<List<Text>> {
+  spec untested = in_no_script(scheme, suites)
+  claim result.size == untested.size
+  claim every at, row in result { row.first() == "{untested[at] + 1}" }
+
+  // A fault in the scheme itself is the same for every lineup, so any suite can say what it is.
+  first = suites.first() else panic("a scheme has a bank, and a bank plays a side")
+  reasons = Map.of(first.omissions, omission => (omission.transition, omission.reason))
+  in_no_script(scheme, suites).map(index => {
+    reason = reasons.get(index) else panic("a suite lists each transition that it leaves out")
+    why = match reason {
+      :unreachable | :dead_end => explain(reason)
+      :lacks(_, _) | :cut_off => "no bank has the features for a walk through it"
+    }
+
+    transition_row(scheme, index) + [why]
+  })
 }
 
 fn explain(reason: Reason) -> Text {
