@@ -1,5 +1,8 @@
 // Decides which tests each lineup of banks takes, and why it's spared the other transitions.
-import ./scheme { Lineup, Need, Scheme, Seat, Transition, is_graph_of, walks_are_paths }
+import ./scheme {
+  Lineup, Need, Scheme, Seat, Transition, is_graph_of, route_is_finishing, route_is_reached,
+  walks_are_paths,
+}
 import ./walks { Flow, Walk }
 
 // One lineup's tests. They're numbered through all the suites, so no two share a number.
@@ -40,6 +43,7 @@ pub fn Test.player(self, side: Str) -> Str { @bank(side) else "the simulator" }
 pub fn plan(scheme: Scheme) -> List<Suite> {
   claim are_all_lineups(scheme, result.map(suite => suite.lineup))
   claim every suite in result { is_sound(scheme, suite) }
+  claim every suite in result { has_true_reasons(scheme, suite.lineup, suite.omissions) }
 
   // No bank meets a feature that it lacks, at any step of any test.
   claim every suite in result {
@@ -78,9 +82,10 @@ fn plan_suite(scheme: Scheme, flow: Flow, lineup: Lineup, first_number: Int) -> 
   proved require is_graph_of(scheme, flow)
   claim result.lineup == lineup
   claim is_sound(scheme, result)
+  claim has_true_reasons(scheme, lineup, result.omissions)
 
-  gaps = scheme.transitions.map(transition => missing_feature(scheme, lineup, transition))
-  is_open = gaps.map(gap => gap is none)
+  is_open =
+    scheme.transitions.map(transition => missing_feature(scheme, lineup, transition) is none)
   found = walks.cover(flow, is_open)
   prove every walk: Walk {
     walks.is_walk(flow, is_open, walk) == can_take(scheme, lineup, walk)
@@ -88,12 +93,15 @@ fn plan_suite(scheme: Scheme, flow: Flow, lineup: Lineup, first_number: Int) -> 
     walks_are_paths(scheme, flow, is_open, walk)
   }
 
-  Suite { lineup, first_number, omissions: omissions(flow, gaps, found), walks: found }
+  Suite { lineup, first_number, omissions: omissions(scheme, flow, lineup, found), walks: found }
 }
 
 // The first feature that the transition needs of a bank that lacks it.
 fn missing_feature(scheme: Scheme, lineup: Lineup, transition: Transition) -> Reason? {
   claim (result is none) == is_supported(scheme, lineup, transition)
+  claim if result is some(reason) {
+    reason is :lacks(bank, feature) and is_lacking(scheme, lineup, transition, bank, feature)
+  }
 
   for need in transition.needs {
     for seat in lineup {
@@ -106,30 +114,58 @@ fn missing_feature(scheme: Scheme, lineup: Lineup, transition: Transition) -> Re
   none
 }
 
-// A fault in the scheme itself is the reason given first, since no feature would mend it.
-fn omissions(flow: Flow, gaps: [Reason?], found: [Walk]) -> List<Omission> {
-  require gaps.size == flow.edges.size
-  claim lists_the_rest(flow.edges.size, found, result)
+fn omissions(scheme: Scheme, flow: Flow, lineup: Lineup, found: [Walk]) -> List<Omission> {
+  proved require is_graph_of(scheme, flow)
+  claim lists_the_rest(scheme.transitions.size, found, result)
+  claim has_true_reasons(scheme, lineup, result)
 
   covered = walks.edges_of(found)
-  all_open = List.filled(flow.edges.size, true)
-  is_reached = walks.reached(flow, all_open)
-  can_finish = walks.finishing(flow, all_open)
+  faults = faults_of(scheme, flow)
   var omitted = List<Omission>()
-  for index, edge in flow.edges {
+  for index, transition in scheme.transitions {
     if covered.has(index) { continue }
-    reason: Reason = if not is_reached[edge.from] {
-      :unreachable
-    } else if not can_finish[edge.to] {
-      :dead_end
-    } else {
-      gaps[index] else :cut_off
-    }
 
+    // A fault in the scheme itself is the reason given first, since no feature would mend it.
+    reason: Reason = faults[index] else missing_feature(scheme, lineup, transition) else :cut_off
     omitted.push(Omission { transition: index, reason })
   }
 
   omitted
+}
+
+// For each transition, why it's on no path from start to finish, or none if it's on one.
+fn faults_of(scheme: Scheme, flow: Flow) -> List<Reason?> {
+  proved require is_graph_of(scheme, flow)
+  claim result.size == scheme.transitions.size
+  claim every index, fault in result {
+    fault is none
+      or (fault is some(:unreachable) and is_unreachable(scheme, index))
+      or (fault is some(:dead_end) and is_dead_end(scheme, index))
+  }
+
+  all_open = List.filled(scheme.transitions.size, true)
+  is_reached = walks.reached(flow, all_open)
+  can_finish = walks.finishing(flow, all_open)
+  prove every route: Walk {
+    if scheme.leads_from(scheme.start, route) {
+      every at in 0..route.size { is_reached[flow.edges[route[at]].from] }
+    }
+  } by {
+    prove every at in 0..route.size { is_reached[flow.edges[route[at]].from] } by {
+      route_is_reached(scheme, flow, all_open, is_reached, route, at)
+    }
+  }
+
+  prove every state: Text, route: Walk {
+    if scheme.leads_to_finish(state, route) { can_finish[flow.edges[route[0]].to] }
+  } by {
+    route_is_finishing(scheme, flow, all_open, can_finish, state, route, 0)
+  }
+
+  flow.edges.map(edge => {
+    if not is_reached[edge.from] { return some(Reason.unreachable) }
+    if can_finish[edge.to] { none } else { :dead_end }
+  })
 }
 
 // What a plan has to be.
@@ -161,7 +197,7 @@ spec fn is_sound(scheme: Scheme, suite: Suite) -> Bool {
 
 // Whether the walk leads from the described start to a described finish, with the banks' features.
 spec fn can_take(scheme: Scheme, lineup: Lineup, walk: [Size]) -> Bool {
-  scheme.is_path(walk)
+  scheme.leads_to_finish(scheme.start, walk)
     and every index in walk { is_supported(scheme, lineup, scheme.transitions[index]) }
 }
 
@@ -175,6 +211,50 @@ spec fn is_supported(scheme: Scheme, lineup: Lineup, transition: Transition) -> 
 
 spec fn has_feature(scheme: Scheme, seat: Seat, need: Need) -> Bool {
   scheme.banks.get(seat.bank) is some(bank) and bank.features.has(need.feature)
+}
+
+// `cut_off` needs nothing more, since `is_sound` says that the banks can take no walk through it.
+spec fn has_true_reasons(scheme: Scheme, lineup: Lineup, omitted: [Omission]) -> Bool {
+  every omission in omitted {
+    index = omission.transition
+    index < scheme.transitions.size and match omission.reason {
+      :unreachable => is_unreachable(scheme, index)
+      :dead_end => is_dead_end(scheme, index)
+      :lacks(bank, feature) => is_lacking(scheme, lineup, scheme.transitions[index], bank, feature)
+      :cut_off => true
+    }
+  }
+}
+
+spec fn is_unreachable(scheme: Scheme, index: Int) -> Bool {
+  every route: Walk {
+    if scheme.leads_from(scheme.start, route) { not route.has(index) }
+  }
+}
+
+// Whether no route that begins with this transition ends at a finish.
+spec fn is_dead_end(scheme: Scheme, index: Int) -> Bool {
+  every state: Text, route: Walk {
+    if scheme.leads_to_finish(state, route) { route[0] != index }
+  }
+}
+
+// Whether the bank is in the lineup, on a side where the transition needs a feature that it lacks.
+spec fn is_lacking(
+  scheme: Scheme,
+  lineup: Lineup,
+  transition: Transition,
+  bank: Text,
+  feature: Text,
+) -> Bool {
+  any need in transition.needs {
+    any seat in lineup {
+      seat.bank == bank
+        and need.feature == feature
+        and (need.side is none or need.side == seat.side)
+        and not has_feature(scheme, seat, need)
+    }
+  }
 }
 
 // Whether each transition is either in a walk or listed, and never both.

@@ -87,6 +87,23 @@ fn number_of(numbers: Map<Text, Size>, state: Str) -> Size {
   numbers.get(state) else panic("states are declared")
 }
 
+// The event as a description words it.
+pub fn Event.wording(self) -> Text {
+  match self {
+    :send(send) => {
+      fate = if send.is_dropped { ", dropped" } else { "" }
+      verb = if send.is_duplicate { "resends" } else { "sends" }
+      "{send.from} {verb} {send.message} to {send.to}{fate}"
+    }
+    :timeout(side, limit) => "{side} times out after {limit}"
+    :action(side, what) => "{side} does {what}"
+  }
+}
+
+pub fn Transition.wording(self) -> Text { "{@from} -> {@to}: {@event.wording()}" }
+
+// What the claims say of a scheme, and how that carries over to its graph.
+
 // Whether the graph is the scheme with a number in place of each state's name.
 pub spec fn is_graph_of(scheme: Scheme, flow: Flow) -> Bool {
   flow.is_finish.size == scheme.states.size
@@ -108,39 +125,63 @@ spec fn is_number_of(states: [Text], number: Int, state: Text) -> Bool {
     and every later in number + 1..states.size { states[later] != state }
 }
 
-// Whether a payment can take these transitions, one after another from the start.
-pub spec fn Scheme.can_begin_with(self, route: [Size]) -> Bool {
+// Whether each of these transitions begins where the one before ends, and the first at `state`.
+pub spec fn Scheme.leads_from(self, state: Text, route: [Size]) -> Bool {
   route.size > 0
     and (every index in route { index < @transitions.size })
-    and @transitions[route[0]].from == @start
+    and @transitions[route[0]].from == state
     and every at in 1..route.size {
       @transitions[route[at - 1]].to == @transitions[route[at]].from
     }
 }
 
-// Whether these transitions lead from the start to a finish.
-pub spec fn Scheme.is_path(self, route: [Size]) -> Bool {
-  @can_begin_with(route) and @finishes.has(@transitions[route[route.size - 1]].to)
+pub spec fn Scheme.leads_to_finish(self, state: Text, route: [Size]) -> Bool {
+  @leads_from(state, route) and @finishes.has(@transitions[route[route.size - 1]].to)
 }
 
 // The graph's walks are the scheme's paths, so what's proved of one holds of the other.
 pub proof fn walks_are_paths(scheme: Scheme, flow: Flow, is_open: [Bool], walk: [Size]) {
   require is_graph_of(scheme, flow), is_open.size == flow.edges.size
   claim walks.is_walk(flow, is_open, walk)
-    == (scheme.is_path(walk) and every index in walk { is_open[index] })
+    == (scheme.leads_to_finish(scheme.start, walk) and every index in walk { is_open[index] })
 }
 
-// The event as a description words it.
-pub fn Event.wording(self) -> Text {
-  match self {
-    :send(send) => {
-      fate = if send.is_dropped { ", dropped" } else { "" }
-      verb = if send.is_duplicate { "resends" } else { "sends" }
-      "{send.from} {verb} {send.message} to {send.to}{fate}"
-    }
-    :timeout(side, limit) => "{side} times out after {limit}"
-    :action(side, what) => "{side} does {what}"
+// As long as a route from the start takes open edges, it stays in the states that are reached.
+pub proof fn route_is_reached(
+  scheme: Scheme,
+  flow: Flow,
+  is_open: [Bool],
+  is_reached: [Bool],
+  route: [Size],
+  at: Int,
+) {
+  require is_graph_of(scheme, flow), walks.has_all_reached(flow, is_open, is_reached)
+  require scheme.leads_from(scheme.start, route), 0 <= at < route.size
+  require every earlier in 0..at { is_open[route[earlier]] }
+  claim is_reached[flow.edges[route[at]].from]
+
+  if at > 0 {
+    route_is_reached(scheme, flow, is_open, is_reached, route, at - 1)
   }
 }
 
-pub fn Transition.wording(self) -> Text { "{@from} -> {@to}: {@event.wording()}" }
+// A route of open edges that ends at a finish stays in the states that can finish.
+pub proof fn route_is_finishing(
+  scheme: Scheme,
+  flow: Flow,
+  is_open: [Bool],
+  can_finish: [Bool],
+  state: Text,
+  route: [Size],
+  at: Int,
+) {
+  require is_graph_of(scheme, flow), walks.has_all_finishing(flow, is_open, can_finish)
+  require scheme.leads_to_finish(state, route), 0 <= at < route.size
+  require every index in route { is_open[index] }
+  claim can_finish[flow.edges[route[at]].to]
+  decreases route.size - at
+
+  if at + 1 < route.size {
+    route_is_finishing(scheme, flow, is_open, can_finish, state, route, at + 1)
+  }
+}

@@ -51,18 +51,73 @@ fn routes_back_to_start(flow: Flow, is_open: [Bool]) -> Routes {
 }
 
 fn routes_to_finish(flow: Flow, is_open: [Bool]) -> Routes {
-  finishes = indexes(flow.is_finish.size).filter(state => flow.is_finish[state])
-  Routes(flow.is_finish.size, flow.edges, is_open, finishes.map(state => Int(state)))
+  Routes(flow.is_finish.size, flow.edges, is_open, finishes_of(flow))
+}
+
+fn finishes_of(flow: Flow) -> List<Int> {
+  claim every state, is_finish in flow.is_finish {
+    if is_finish { result.has(state) }
+  }
+
+  indexes(flow.is_finish.size).filter(state => flow.is_finish[state]).map(state => Int(state))
 }
 
 // A flag for each state, which is set if open edges lead to it from the start.
 pub fn reached(flow: Flow, is_open: [Bool]) -> List<Bool> {
-  routes_back_to_start(flow, is_open).has_route()
+  claim has_all_reached(flow, is_open, result)
+
+  var arrows = List<(Int, Int)>()
+  for index, edge in flow.edges {
+    invariant index <= is_open.size
+    invariant every at, done in flow.edges[..index] {
+      if is_open[at] { arrows.has((Int(done.from), Int(done.to))) }
+    }
+
+    if is_open[index] { arrows.push((edge.from, edge.to)) }
+  }
+
+  spread([flow.start], flow.is_finish.size, arrows)
 }
 
 // A flag for each state, which is set if open edges lead from it to a finish.
 pub fn finishing(flow: Flow, is_open: [Bool]) -> List<Bool> {
-  routes_to_finish(flow, is_open).has_route()
+  claim has_all_finishing(flow, is_open, result)
+
+  var arrows = List<(Int, Int)>()
+  for index, edge in flow.edges {
+    invariant index <= is_open.size
+    invariant every at, done in flow.edges[..index] {
+      if is_open[at] { arrows.has((Int(done.to), Int(done.from))) }
+    }
+
+    if is_open[index] { arrows.push((edge.to, edge.from)) }
+  }
+
+  spread(finishes_of(flow), flow.is_finish.size, arrows)
+}
+
+// Flags the origins, and every state that the arrows lead to from them.
+fn spread(origins: [Int], state_count: Size, arrows: [(Int, Int)]) -> List<Bool> {
+  claim result.size == state_count
+  claim every origin in origins { result[origin] }
+  claim every arrow in arrows {
+    if result[arrow.0] { result[arrow.1] }
+  }
+
+  network = graph.Graph.from_edges(state_count, arrows)
+    else panic("a flow has fewer than 2^30 states and edges")
+
+  // allow(slow-guard): checking the origins costs less than the search does.
+  found = network.reachable(origins)
+  var flags = List.filled(state_count, false)
+  for at, state in found {
+    invariant flags.size == state_count
+    invariant every other, flag in flags { flag == found[..at].any(seen => Int(seen) == other) }
+
+    flags[Int(state)] = true
+  }
+
+  flags
 }
 
 // The edges of a shortest route from the start to a state that's reached.
@@ -176,6 +231,28 @@ pub spec fn misses_nothing(flow: Flow, is_open: [Bool], walks: [Walk]) -> Bool {
       every edge in possible { walks.any(walk => walk.has(edge)) }
     }
   }
+}
+
+// Whether the start is flagged, and no open edge leads out of the flagged states.
+pub spec fn has_all_reached(flow: Flow, is_open: [Bool], is_reached: [Bool]) -> Bool {
+  is_open.size >= flow.edges.size
+    and is_reached.size == flow.is_finish.size
+    and is_reached[flow.start]
+    and every index, edge in flow.edges {
+      if is_open[index] and is_reached[edge.from] { is_reached[edge.to] }
+    }
+}
+
+// Whether each finish is flagged, and no open edge leads into the flagged states.
+pub spec fn has_all_finishing(flow: Flow, is_open: [Bool], can_finish: [Bool]) -> Bool {
+  is_open.size >= flow.edges.size
+    and can_finish.size == flow.is_finish.size
+    and (every state, is_finish in flow.is_finish {
+      if is_finish { can_finish[state] }
+    })
+    and every index, edge in flow.edges {
+      if is_open[index] and can_finish[edge.to] { can_finish[edge.from] }
+    }
 }
 
 fn check_walk(flow: Flow, is_open: [Bool], walk: [Size]) -> Bool {
