@@ -22,6 +22,8 @@ type Parser {
 }
 
 pub fn parse(text: Str) -> Scheme {
+  claim if succeeds { references.are_all_met(result) }
+
   var parser = Parser {}
   for line in text.trim_prefix("\u{feff}").lines() {
     parser.line += 1

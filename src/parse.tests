@@ -139,3 +139,12 @@ test "a message can't be repeated or quoted where it may not have been sent" {
   expect mistake_with("message ok\n| $\{id of pay}\nnew -> paid: hub sends ok to payer")
     == "10: this needs an earlier pay between hub and payer, but it can come first"
 }
+
+test "a reference is checked at each transition that makes it" {
+  expect mistake_with("""
+    new -> sent: payer sends pay to hub
+    sent -> paid: payer resends pay to hub
+    new -> paid: payer resends pay to hub
+    """)
+    == "10: this needs an earlier pay from payer to hub, but it can come first"
+}

@@ -1,7 +1,7 @@
 // A duplicate repeats an earlier message, and a reply quotes the id of one. This module finds those
 // messages, and finds the descriptions in which there may be none.
-import ./scheme { Event, Scheme, Send, Transition }
-import ./walks
+import ./scheme { Event, Scheme, Send, Transition, is_graph_of, route_is_reached }
+import ./walks { Flow, Walk }
 
 // An earlier message from one side to another, or with `is_either_way`, in either direction.
 pub data Reference { message: Text, from: Text, to: Text, is_either_way: Bool }
@@ -17,6 +17,8 @@ pub fn quoted_by(send: Send, message: Str) -> Reference {
 
 // A dropped message counts, since its sender doesn't know that, and may repeat it or ask about it.
 fn Reference.matches(self, event: Event) -> Bool {
+  claim result == @is_met_by(event)
+
   :send(send) = event else return false
   is_same_way = send.from == @from and send.to == @to
   is_other_way = send.from == @to and send.to == @from
@@ -35,29 +37,133 @@ pub fn Reference.latest_in(self, earlier: [Transition]) -> Size {
 pub data Unmet { transition: Size, reference: Reference, route: List<Size> }
 
 pub fn first_unmet(scheme: Scheme) -> Unmet? {
-  var users = Map<Reference, List<Size>>()
-  for index, transition in scheme.transitions {
-    :send(send) = transition.event else continue
-    for reference in made_by(scheme, send) { users.get_or_insert(reference, []).push(index) }
-  }
+  claim if result is none { are_all_met(scheme) }
 
   flow = scheme.flow()
-  for reference, indexes in users {
-    is_open = scheme.transitions.map(transition => not reference.matches(transition.event))
-    is_reached = walks.reached(flow, is_open)
-    index = indexes.first_where(user => is_reached[flow.edges[user].from]) else continue
-    route = walks.route_to(flow, is_open, flow.edges[index].from)
-    return Unmet { transition: index, reference, route }
+  for reference, users in users_of(scheme) {
+    if first_unmet_use(scheme, flow, reference, users) is some(unmet) { return unmet }
   }
 
   none
 }
 
+// The positions of the transitions that make each reference.
+fn users_of(scheme: Scheme) -> Map<Reference, List<Size>> {
+  claim lists_users(scheme, scheme.transitions.size, result)
+
+  var users = Map<Reference, List<Size>>()
+  for index, transition in scheme.transitions {
+    invariant lists_users(scheme, index, users)
+
+    :send(send) = transition.event else continue
+    made = made_by(scheme, send)
+    for at, reference in made {
+      invariant lists_users(scheme, index, users)
+      invariant every done in made[..at] { is_listed(users, done, index) }
+
+      users.get_or_insert(reference, []).push(index)
+    }
+  }
+
+  users
+}
+
+// With the transitions that meet the reference closed, a payment should reach none of its users.
+fn first_unmet_use(scheme: Scheme, flow: Flow, reference: Reference, users: [Size]) -> Unmet? {
+  proved require is_graph_of(scheme, flow)
+  claim if result is none {
+    every user in users { is_met_before(scheme, reference, user) }
+  }
+
+  is_open = scheme.transitions.map(transition => not reference.matches(transition.event))
+  is_reached = walks.reached(flow, is_open)
+  prove every route: Walk, at: Size {
+    if scheme.leads_from(scheme.start, route)
+        and at < route.size
+        and (every earlier in 0..at { is_open[route[earlier]] }) {
+      is_reached[flow.edges[route[at]].from]
+    }
+  } by {
+    route_is_reached(scheme, flow, is_open, is_reached, route, at)
+  }
+
+  index = try users.first_where(user => is_reached[flow.edges[user].from])
+  Unmet {
+    transition: index,
+    reference,
+    route: walks.route_to(flow, is_open, flow.edges[index].from),
+  }
+}
+
 // A duplicate's sample isn't filled in again, so it quotes nothing of its own.
 fn made_by(scheme: Scheme, send: Send) -> List<Reference> {
+  claim every reference: Reference {
+    result.has(reference) == makes(scheme, :send(send), reference)
+  }
+
   if send.is_duplicate { return [repeated_by(send)] }
   scheme.message(send.message).template.filter_map(piece => {
     :id_of(message) = piece else return none
     quoted_by(send, message)
   })
+}
+
+// What a reference is, and when it's met.
+
+// Whether the event repeats the message that's referred to, or quotes its id.
+pub spec fn makes(scheme: Scheme, event: Event, reference: Reference) -> Bool {
+  event is :send(send)
+    and reference.from == send.from
+    and reference.to == send.to
+    and if send.is_duplicate {
+      reference.message == send.message and not reference.is_either_way
+    } else {
+      reference.is_either_way
+        and scheme.messages.get(send.message) is some(message)
+        and message.template.has(:id_of(reference.message))
+    }
+}
+
+// A duplicate meets no reference, since it has no id of its own.
+pub spec fn Reference.is_met_by(self, event: Event) -> Bool {
+  event is :send(send)
+    and send.message == @message
+    and not send.is_duplicate
+    and ((send.from, send.to) == (@from, @to)
+      or (@is_either_way and (send.from, send.to) == (@to, @from)))
+}
+
+// Whether every way from the start to the transition at `index` sends the message first.
+spec fn is_met_before(scheme: Scheme, reference: Reference, index: Int) -> Bool {
+  every route: Walk, at: Size {
+    if scheme.leads_from(scheme.start, route) and at < route.size and route[at] == index {
+      any earlier in 0..at {
+        reference.is_met_by(scheme.transitions[route[earlier]].event)
+      }
+    }
+  }
+}
+
+// Whether no payment can repeat or quote a message before one has been sent.
+pub spec fn are_all_met(scheme: Scheme) -> Bool {
+  every index, transition in scheme.transitions {
+    every reference: Reference {
+      if makes(scheme, transition.event, reference) { is_met_before(scheme, reference, index) }
+    }
+  }
+}
+
+// Whether each of the first `count` transitions is listed under every reference that it makes.
+spec fn lists_users(scheme: Scheme, count: Int, users: Map<Reference, List<Size>>) -> Bool {
+  every index, transition in scheme.transitions {
+    every reference: Reference {
+      if index < count and makes(scheme, transition.event, reference) {
+        is_listed(users, reference, index)
+      }
+    }
+  }
+}
+
+spec fn is_listed(users: Map<Reference, List<Size>>, reference: Reference, index: Int) -> Bool {
+  users.get(reference) is some(indexes) and indexes.has(index)
 }
