@@ -1,23 +1,34 @@
 // Lays out the files of a run. Each player's folder has all that the player needs.
 import ./plan { Suite, Test }
+import ./references
 import ./report
 import ./samples
 import ./scheme { Scheme }
 import ./scripts
+import ./walks
 
 // Passes `save` each file's path and text, one at a time, since together they can be large.
 pub fn each_file<E>(scheme: Scheme, suites: [Suite], save: fn(Str, Str) fails E) {
+  proved require references.are_all_met(scheme)
+  proved require every suite in suites { plan.is_sound(scheme, suite) }
+
   save("coverage.txt", report.coverage(scheme, suites))
   save("coverage.csv", report.spreadsheet(scheme, suites))
   for suite in suites {
-    suite.each_test(scheme, test => {
+    unique = walks.unique_edges(suite.walks)
+    for at in 0..suite.walks.size {
+      test = suite.test_at(at, scheme, unique)
       for path, text in files_of(scheme, test) { save(path, text) }
-    })
+    }
   }
 }
 
 // A player who has both ends of a message gets its sample once, since a path is a key here.
 fn files_of(scheme: Scheme, test: Test) -> Map<Text, Text> {
+  proved require references.are_all_met(scheme)
+  proved require test.can_happen(scheme)
+
+  proof references.are_met_on_the_way(scheme, test.steps)
   messages = samples.for_test(scheme, test)
   var files = Map<Text, Text>()
   for side in scheme.sides {

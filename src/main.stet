@@ -8,6 +8,7 @@ import system
 import ./bundle
 import ./parse
 import ./plan { Suite }
+import ./references
 import ./report
 import ./scheme { Scheme }
 
@@ -22,6 +23,9 @@ Options is cli.Cli { file as "FILE", out as "-o --out FOLDER" }
 // The folder appears whole or not at all. One that has files is refused, since adding to it could
 // leave a bank with a stale script, and replacing it could lose someone's test results.
 fn save_bundle(folder: Path, scheme: Scheme, suites: [Suite]) {
+  proved require references.are_all_met(scheme)
+  proved require every suite in suites { plan.is_sound(scheme, suite) }
+
   options = system.TreeOptions {
     max_total_bytes: Size.largest(),
     max_entries: Size.largest(),

@@ -22,16 +22,20 @@ pub data Test { name: Text, lineup: Lineup, steps: List<Transition>, purpose: Li
 
 pub fn Suite.test_name(self, at: Size) -> Text { "T{(@first_number + at).zero_pad(3)}" }
 
-pub fn Suite.each_test<E>(self, scheme: Scheme, handle: fn(Test) fails E) {
-  unique = walks.unique_edges(@walks)
-  for at, walk in @walks {
-    own = Set.of(walk).keys().filter(index => unique.has(index))
-    handle(Test {
-      name: @test_name(at),
-      lineup: copy @lineup,
-      steps: walk.map(index => scheme.transitions[index]),
-      purpose: own.map(index => scheme.transitions[index].wording()),
-    })
+// `unique` has the transitions that only one of the suite's walks takes.
+pub fn Suite.test_at(self, at: Size, scheme: Scheme, unique: Set<Size>) -> Test {
+  require at < @walks.size
+  claim result.lineup == @lineup
+  claim result.steps == @walks[at].map(index => scheme.transitions[index])
+  claim if can_take(scheme, @lineup, @walks[at]) { result.can_happen(scheme) }
+
+  walk = @walks[at]
+  own = Set.of(walk).keys().filter(index => unique.has(index))
+  Test {
+    name: @test_name(at),
+    lineup: copy @lineup,
+    steps: walk.map(index => scheme.transitions[index]),
+    purpose: own.map(index => scheme.transitions[index].wording()),
   }
 }
 
@@ -185,7 +189,7 @@ spec fn is_bank_alone(scheme: Scheme, lineup: Lineup) -> Bool {
 
 // Whether each test can happen, no transition is missed that could be in one, and the rest are
 // listed.
-spec fn is_sound(scheme: Scheme, suite: Suite) -> Bool {
+pub spec fn is_sound(scheme: Scheme, suite: Suite) -> Bool {
   (every walk in suite.walks { can_take(scheme, suite.lineup, walk) })
     and (every possible: Walk {
       if can_take(scheme, suite.lineup, possible) {
@@ -199,6 +203,13 @@ spec fn is_sound(scheme: Scheme, suite: Suite) -> Bool {
 spec fn can_take(scheme: Scheme, lineup: Lineup, walk: [Size]) -> Bool {
   scheme.leads_to_finish(scheme.start, walk)
     and every index in walk { is_supported(scheme, lineup, scheme.transitions[index]) }
+}
+
+// The same, of a test that has been spelled out.
+pub spec fn Test.can_happen(self, scheme: Scheme) -> Bool {
+  scheme.can_begin_with(@steps)
+    and scheme.finishes.has(@steps[@steps.size - 1].to)
+    and every step in @steps { is_supported(scheme, @lineup, step) }
 }
 
 spec fn is_supported(scheme: Scheme, lineup: Lineup, transition: Transition) -> Bool {

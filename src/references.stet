@@ -29,6 +29,11 @@ fn Reference.matches(self, event: Event) -> Bool {
 
 // The position of the latest of these steps that sends the message.
 pub fn Reference.latest_in(self, earlier: [Transition]) -> Size {
+  proved require earlier.any(step => @is_met_by(step.event))
+  claim never panics
+  claim result < earlier.size and @is_met_by(earlier[result].event)
+  claim every later in result + 1..earlier.size { not @is_met_by(earlier[later].event) }
+
   earlier.find_last_where(step => @matches(step.event))
     else panic("the parser refuses a reference that a walk could leave unmet")
 }
@@ -151,6 +156,30 @@ pub spec fn are_all_met(scheme: Scheme) -> Bool {
       if makes(scheme, transition.event, reference) { is_met_before(scheme, reference, index) }
     }
   }
+}
+
+// Whether each message that one of these steps repeats or quotes is sent at an earlier one.
+pub spec fn are_met_in(scheme: Scheme, steps: [Transition]) -> Bool {
+  every at, step in steps {
+    every reference: Reference {
+      if makes(scheme, step.event, reference) {
+        steps[..at].any(earlier => reference.is_met_by(earlier.event))
+      }
+    }
+  }
+}
+
+// What holds of every route through the scheme holds of a test's steps.
+pub proof fn are_met_on_the_way(scheme: Scheme, steps: List<Transition>) {
+  require are_all_met(scheme), scheme.can_begin_with(steps)
+  claim are_met_in(scheme, steps)
+
+  route: Walk = steps.map(step => scheme.transitions.find(step) else 0)
+  prove every at, step in steps {
+    route[at] < scheme.transitions.size and scheme.transitions[route[at]] == step
+  }
+
+  prove scheme.leads_from(scheme.start, route)
 }
 
 // Whether each of the first `count` transitions is listed under every reference that it makes.

@@ -13,8 +13,15 @@ fn message_id(test: Test, at: Size) -> Text { "{test.name}-M{(at + 1).zero_pad(2
 
 // The sample for each step that sends a message. A duplicate has its original's, id and all.
 pub fn for_test(scheme: Scheme, test: Test) -> List<Sample?> {
+  proved require references.are_met_in(scheme, test.steps)
+  claim result.size == test.steps.size
+  claim every at in 0..result.size { is_sample_of(test, result, at) }
+
   var samples = List<Sample?>()
   for at, step in test.steps {
+    invariant samples.size == at
+    invariant every done in 0..at { is_sample_of(test, samples, done) }
+
     next: Sample? = match step.event {
       :send(send) if send.is_duplicate =>
         samples[references.repeated_by(send).latest_in(test.steps[..at])]
@@ -29,6 +36,12 @@ pub fn for_test(scheme: Scheme, test: Test) -> List<Sample?> {
 }
 
 fn sample(scheme: Scheme, test: Test, at: Size, send: Send) -> Sample {
+  proved require references.are_met_in(scheme, test.steps)
+  proved require at < test.steps.size
+    and test.steps[at].event == :send(send)
+    and not send.is_duplicate
+  claim result.id == message_id(test, at)
+
   written = scheme.message(send.message).template
   template = if written.is_empty() { plain_template(send.message) } else { written }
   id = message_id(test, at)
@@ -56,6 +69,8 @@ fn party(test: Test, side: Str) -> Text {
 
 // For a message whose description has no sample.
 fn plain_template(message: Str) -> List<Piece> {
+  claim every piece in result { piece is not :id_of(_) }
+
   [
     :text("\{\"message\": \"{message}\", \"id\": \""),
     :id,
@@ -75,4 +90,23 @@ fn extension(contents: Str) -> Str {
     some('{') => "json"
     else => "txt"
   }
+}
+
+// A new message has its own step's id, and a duplicate is a copy of one that went the same way.
+spec fn is_sample_of(test: Test, samples: [Sample?], at: Int) -> Bool {
+  0 <= at < samples.size and at < test.steps.size and match test.steps[at].event {
+    :send(send) if send.is_duplicate => samples[at] is not none and any earlier in 0..at {
+      test.steps[earlier].event is :send(original)
+        and not original.is_duplicate
+        and (original.message, original.from, original.to) == (send.message, send.from, send.to)
+        and samples[earlier] == samples[at]
+    }
+    :send(_) => samples[at] is some(sample) and sample.id == message_id(test, at)
+    :timeout(_, _) | :action(_, _) => samples[at] is none
+  }
+}
+
+// No two steps of a test have the same id.
+pub proof fn ids_differ(test: Test, first: Size, second: Size) {
+  claim (message_id(test, first) == message_id(test, second)) == (first == second)
 }

@@ -11,9 +11,9 @@ const declarations = """
 // The samples of the one test that these lines make.
 fn samples_of(lines: Str) -> List<Sample?> {
   scheme = parse("{declarations}\n{lines}")
-  var samples = List<Sample?>()
-  plan.plan(scheme)[0].each_test(scheme, test => samples.append(for_test(scheme, test)))
-  samples
+  suite = plan.plan(scheme)[0]
+  expect suite.walks.size == 1
+  for_test(scheme, suite.test_at(0, scheme, Set()))
 }
 
 test "a template is filled in for each step that sends it" {
@@ -82,4 +82,16 @@ test "a reply quotes the id that passed between the same two sides" {
     answered -> paid: hub sends status to payer
     """)
   expect samples[2]?.contents == "T001-M02\n" and samples[3]?.contents == "T001-M01\n"
+}
+
+test "a reply that follows a duplicate quotes the original's id" {
+  samples = samples_of("""
+    message pay
+    message status
+      | $\{id of pay}
+    new -> sent: payer sends pay to hub
+    sent -> passed: payer resends pay to hub
+    passed -> paid: hub sends status to payer
+    """)
+  expect samples[2]?.contents == "T001-M01\n"
 }

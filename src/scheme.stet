@@ -139,6 +139,14 @@ pub spec fn Scheme.leads_to_finish(self, state: Text, route: [Size]) -> Bool {
   @leads_from(state, route) and @finishes.has(@transitions[route[route.size - 1]].to)
 }
 
+// Whether a payment can take these steps from the start. They're transitions, and not positions.
+pub spec fn Scheme.can_begin_with(self, steps: [Transition]) -> Bool {
+  steps.size > 0
+    and (every step in steps { @transitions.has(step) })
+    and steps[0].from == @start
+    and every at in 1..steps.size { steps[at - 1].to == steps[at].from }
+}
+
 // The graph's walks are the scheme's paths, so what's proved of one holds of the other.
 pub proof fn walks_are_paths(scheme: Scheme, flow: Flow, is_open: [Bool], walk: [Size]) {
   require is_graph_of(scheme, flow), is_open.size == flow.edges.size

@@ -1,4 +1,5 @@
 import ./parse { parse }
+import ./walks
 
 const description = """
   title Small payment
@@ -19,9 +20,9 @@ const description = """
 fn written_for(side: Str) -> Text {
   scheme = parse(description)
   suite = plan.plan(scheme)[0]
-  var text = ""
-  suite.each_test(scheme, test => text += write(scheme, test, samples.for_test(scheme, test), side))
-  text
+  expect suite.walks.size == 1
+  test = suite.test_at(0, scheme, walks.unique_edges(suite.walks))
+  write(scheme, test, samples.for_test(scheme, test), side)
 }
 
 test "a bank's script" {
