@@ -130,12 +130,21 @@ fn Parser.read_bank(edit self, name: Str, played: [Str]) {
 }
 
 fn Parser.read_supports(edit self, features: [Str]) {
-  :bank(name) = @subject else fail @mistake("`supports` belongs below a bank")
-  for word in features {
-    feature = @known(:feature, word)
-    edit bank = @scheme.banks.get(name) else panic("the bank above was declared")
-    bank.features.add(feature)
+  // The bank above has what it did before and each of these features, and nothing else.
+  claim if succeeds {
+    old @subject is :bank(name)
+      and (old @scheme).banks.get(name) is some(before)
+      and @scheme.banks.get(name) is some(after)
+      and every feature: Text {
+        after.features.has(feature) == (before.features.has(feature) or features.has(feature))
+      }
   }
+
+  :bank(name) = @subject else fail @mistake("`supports` belongs below a bank")
+  var known = List<Text>()
+  for word in features { known.push(@known(:feature, word)) }
+  edit bank = @scheme.banks.get(name) else panic("the bank above was declared")
+  bank.features.extend(known)
 }
 
 fn Parser.read_pairing(edit self, words: [Str]) {
@@ -238,6 +247,17 @@ fn Parser.read_event(self, text: Str) -> Event {
 }
 
 fn Parser.read_needs(edit self, features: [Str], side: Text?) {
+  require features.size > 0
+
+  // The transition above needs what it did before and each of these features, and nothing else.
+  claim if succeeds {
+    old @subject is :transition(index) and every need: Need {
+      @scheme.transitions[index].needs.has(need)
+        == ((old @scheme).transitions[index].needs.has(need)
+          or (need.side == side and features.has(need.feature)))
+    }
+  }
+
   :transition(index) = @subject else fail @mistake("`needs` belongs below a transition")
   for word in features {
     need = Need { feature: @known(:feature, word), side }

@@ -107,6 +107,22 @@ test "a feature is needed of every bank or of one side" {
   ]
 }
 
+test "a feature that's needed of one side can be needed of another too" {
+  scheme = parse_with("""
+    new -> paid: hub does x
+      needs retry of payer
+      needs retry, recall of hub
+      needs retry of payer
+      needs recall
+    """)
+  expect scheme.transitions[0].needs == [
+    Need { feature: "retry", side: "payer" },
+    Need { feature: "retry", side: "hub" },
+    Need { feature: "recall", side: "hub" },
+    Need { feature: "recall", side: none },
+  ]
+}
+
 test "mistakes about banks and features are refused" {
   expect mistake_with("bank ASH plays hub") == "8: there's already a bank named `Ash`"
   expect mistake_with("bank Elm") == "8: expected `bank NAME plays SIDE, ...`"
