@@ -29,7 +29,7 @@ fn read_script(files: Files, folder: Str, name: Str) -> List<Step> {
     if line.strip_prefix("{steps.size + 1}. ") is some(order) { steps.push(Step { order }) }
     match line.words().list() {
       ["Id", id, "as", "in", path] => {
-        steps[steps.size - 1].id = id
+        steps[steps.size - 1].id = id.trim_suffix(",")
         steps[steps.size - 1].sample = files.get("{folder}/{path}") else panic("no sample {path}")
       }
       ["CHECK:", "move", index] => {
@@ -82,20 +82,20 @@ fn expect_right_walks(case: Case, cast: Cast, tests: [Written]) {
   }
 
   for test in tests {
-    var state: Text = cases.start
+    var state = case.start()
     for index in test.walk {
       expect moves[index].from == state and case.lacking(cast, moves[index]).is_empty()
       state = moves[index].to
     }
 
-    expect cases.finishes.has(state)
+    expect case.finishes().has(state)
     expect test.walk.any(index => shortest[index] == test.walk.size)
     expect test.walk.any(index => tests.count(other => other.walk.has(index)) == 1)
   }
 }
 
 fn order_for(side: Side, event: Event) -> Text {
-  what = if event.is_duplicate() { "an exact duplicate of pay" } else { "pay" }
+  what = "{if event.is_duplicate() { "an exact duplicate of " } else { "" }}{event.message.name}"
   if side == event.actor {
     warning = if event.is_dropped() { " It will be dropped on purpose." } else { "" }
     match event.kind {
@@ -127,15 +127,40 @@ fn expect_matching(case: Case, test: Written, edit ids: Set<Text>) {
     taken = test.scripts[Int(event.addressee())][at]
     expect not sent.sample.is_empty() and (taken.id, taken.sample) == (sent.id, sent.sample)
     if event.is_duplicate() {
-      original = test.scripts[Int(event.actor)][..at].last_where(
-        step => step.order.starts_with("SEND pay to {event.addressee().name}.")
-      )
-      expect (original?.id, original?.sample) == (some(sent.id), some(sent.sample))
+      original = test.latest(events[..at], earlier => event.repeats(earlier))
+      expect (sent.id, sent.sample) == (original.id, original.sample)
     } else {
+      expect sent.sample == sample_for(test, events[..at], event, sent.id)
       expect not ids.has(sent.id)
       ids.add(sent.id)
     }
   }
+}
+
+// The latest of the test's first events that's wanted, as its sender's script has it.
+fn Written.latest(self, events: [Event], is_wanted: fn(Event) -> Bool) -> Step {
+  at = events.find_last_where(is_wanted) else panic("a message comes before its original")
+  @scripts[Int(events[at].actor)][at]
+}
+
+fn Written.party(self, side: Side) -> Text {
+  if cases.bank_on(@cast, side) is some(bank) { bank.name } else { "SIM-{side.name}" }
+}
+
+fn sample_for(test: Written, before: [Event], event: Event, id: Str) -> Text {
+  from = test.party(event.actor)
+  to = test.party(event.addressee())
+  if event.message == :pay {
+    return "\{\"message\": \"pay\", \"id\": \"{id}\", \"payment\": \"{test.name}-PAY\", "
+      + "\"from\": \"{from}\", \"to\": \"{to}\"}\n"
+  }
+
+  var sample = "{id} in {test.name}-PAY from {from} to {to} via {test.party(:hub)}\n"
+  for quoted in event.message.quoted() {
+    sample += "about {test.latest(before, earlier => event.can_quote(quoted, earlier)).id}\n"
+  }
+
+  sample
 }
 
 fn expect_right_sheet(case: Case, cast: Cast, tests: [Written], sheet: [List<Text>]) {
@@ -148,7 +173,8 @@ fn expect_right_sheet(case: Case, cast: Cast, tests: [Written], sheet: [List<Tex
   }
 }
 
-test "the written files keep the spec's rules" (case: Case) {
+test "the written files keep the spec's rules" (drawn: Case) {
+  case = drawn.mended()
   files = files_for(case)
   tests = read_tests(files)
   expect case.casts().flat_map(cast => tests_of(tests, cast)) == tests

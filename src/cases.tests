@@ -5,9 +5,10 @@ pub type Side = payer | hub | payee
 pub type Feature = recall | retry
 pub type Bank = ash | elm | oak
 pub type Kind = sends | sends_dropped | resends | resends_dropped | times_out | does
+pub type Message = pay | status | ack
 type State = s0 | s1 | s2 | s3
 
-pub data Event { kind: Kind, actor: Side }
+pub data Event { kind: Kind, actor: Side, message: Message = :pay, is_backward: Bool = false }
 pub data Need { feature: Feature, side: Side? }
 pub data Seat { bank: Bank, side: Side }
 data Arrow { from: State, to: State, event: Event, needs: Needs }
@@ -16,7 +17,13 @@ type Needs = List<Need> where it.size <= 3
 type Groups = List<List<Seat>> where it.size <= 4
 
 // Each bank plays the sides that it has in any group, and a group of several sides is a pairing.
-pub data Case { arrows: List<Arrow>, groups: Groups, supported: List<(Bank, Feature)> }
+pub data Case {
+  arrows: List<Arrow>,
+  groups: Groups,
+  supported: List<(Bank, Feature)>,
+  skips_opening: Bool,
+  may_end_in_s0: Bool,
+}
 
 // The banks in a test.
 pub type Cast = List<Seat>
@@ -24,16 +31,42 @@ pub type Cast = List<Seat>
 // A transition of the description.
 pub data Move { from: Text, to: Text, event: Event, needs: List<Need> = [] }
 
+// The messages whose ids a message's sample quotes.
+pub fn Message.quoted(self) -> List<Message> {
+  match self {
+    :pay => []
+    :status => [:pay]
+    :ack => [:pay, :status]
+  }
+}
+
 pub fn Event.is_message(self) -> Bool { @kind is not :times_out | :does }
 
 pub fn Event.is_duplicate(self) -> Bool { @kind is :resends | :resends_dropped }
 
 pub fn Event.is_dropped(self) -> Bool { @kind is :sends_dropped | :resends_dropped }
 
-pub fn Event.addressee(self) -> Side { Side.all[(Int(@actor) + 1) % Side.all.size] }
+pub fn Event.addressee(self) -> Side {
+  Side.all[(Int(@actor) + if @is_backward { 2 } else { 1 }) % Side.all.size]
+}
+
+fn Event.is_original(self, message: Message) -> Bool {
+  @kind is :sends | :sends_dropped and @message == message
+}
+
+// Whether this duplicate could be a copy of the earlier event.
+pub fn Event.repeats(self, earlier: Event) -> Bool {
+  earlier.is_original(@message) and (earlier.actor, earlier.addressee()) == (@actor, @addressee())
+}
+
+// Whether the earlier event could give this one the id of that message.
+pub fn Event.can_quote(self, message: Message, earlier: Event) -> Bool {
+  earlier.is_original(message)
+    and Set.of([earlier.actor, earlier.addressee()]) == Set.of([@actor, @addressee()])
+}
 
 pub fn Event.wording(self) -> Text {
-  what = "pay to {@addressee().name}"
+  what = "{@message.name} to {@addressee().name}"
   match @kind {
     :sends => "{@actor.name} sends {what}"
     :sends_dropped => "{@actor.name} sends {what}, dropped"
@@ -58,16 +91,22 @@ pub fn bank_on(cast: Cast, side: Side) -> Bank? {
   cast.first_where(seat => seat.side == side)?.bank
 }
 
-pub const start = "new"
-pub const finishes: List<Text> = ["s1", "s2"]
+pub fn Case.start(self) -> Text {
+  if @skips_opening { "s0" } else { "new" }
+}
 
-// Every walk begins with the same three transitions, so a duplicate always has an original.
+pub fn Case.finishes(self) -> List<Text> {
+  if @may_end_in_s0 { ["s0", "s1", "s2"] } else { ["s1", "s2"] }
+}
+
+// The opening meets many references, though not all. If it's skipped, its moves are unreachable.
+const opening: List<Move> = [
+  Move { from: "new", to: "a", event: Event { kind: :sends, actor: :payer } },
+  Move { from: "a", to: "b", event: Event { kind: :sends, actor: :hub } },
+  Move { from: "b", to: "s0", event: Event { kind: :sends, actor: :payee } },
+]
+
 pub fn Case.moves(self) -> List<Move> {
-  opening: List<Move> = [
-    Move { from: "new", to: "a", event: Event { kind: :sends, actor: :payer } },
-    Move { from: "a", to: "b", event: Event { kind: :sends, actor: :hub } },
-    Move { from: "b", to: "s0", event: Event { kind: :sends, actor: :payee } },
-  ]
   opening + @arrows.map(arrow => Move {
     from: arrow.from.name,
     to: arrow.to.name,
@@ -112,7 +151,19 @@ pub fn Case.description(self) -> Text {
     if cast.size > 1 { lines.push("pair {name_of(cast)}") }
   }
 
-  lines.push("states a, b, s0, s3\nstart new\nfinish s1, s2\nmessage pay")
+  for state in ["a", "b", "new", "s0", "s1", "s2", "s3"] {
+    if state == @start() { lines.push("start {state}") }
+    if @finishes().has(state) { lines.push("finish {state}") }
+    if state != @start() and not @finishes().has(state) { lines.push("states {state}") }
+  }
+
+  for message in Message.all {
+    lines.push("message {message.name}")
+    if message == :pay { continue }
+    lines.push(`| ${id} in ${payment} from ${from} to ${to} via ${player of hub}`)
+    for quoted in message.quoted() { lines.push("| about $\{id of {quoted.name}}") }
+  }
+
   for index, move in @moves() {
     lines.push(move.wording())
     for side in Side.all { lines.push("check {side.name}: move {index}") }
@@ -162,19 +213,43 @@ fn distances(origins: List<Text>, moves: [Move]) -> Map<Text, Int> {
   found
 }
 
-fn from_start(moves: [Move]) -> Map<Text, Int> { distances([start], moves) }
+fn Case.from_start(self, moves: [Move]) -> Map<Text, Int> { distances([@start()], moves) }
 
-fn to_finish(moves: [Move]) -> Map<Text, Int> {
-  distances(finishes, moves.map(move => Move { ..move, from: move.to, to: move.from }))
+fn Case.to_finish(self, moves: [Move]) -> Map<Text, Int> {
+  distances(@finishes(), moves.map(move => Move { ..move, from: move.to, to: move.from }))
 }
 
 // For each move, the length of the shortest test of it that the banks can take, if there's any.
 pub fn Case.shortest(self, cast: Cast) -> List<Int?> {
   usable = @moves().filter(move => @lacking(cast, move).is_empty())
-  before = from_start(usable)
-  after = to_finish(usable)
+  before = @from_start(usable)
+  after = @to_finish(usable)
   @moves().map(move => {
     if not usable.has(move) { return none }
     some((try before.get(move.from)) + 1 + (try after.get(move.to)))
   })
+}
+
+// Whether a payment can get to the move with no earlier message for it to repeat or quote.
+pub fn Case.is_too_early(self, move: Move) -> Bool {
+  event = move.event
+  if not event.is_message() { return false }
+  if event.is_duplicate() {
+    return @from_start(@moves().filter(other => not event.repeats(other.event))).has(move.from)
+  }
+
+  event.message.quoted().any(quoted => {
+    @from_start(@moves().filter(other => not event.can_quote(quoted, other.event))).has(move.from)
+  })
+}
+
+// The case with a plain `sends pay` for each move that's too early, so that it has to be accepted.
+pub fn Case.mended(self) -> Case {
+  var case = copy self
+  while case.moves().find_where(move => case.is_too_early(move)) is some(index) {
+    edit event = case.arrows[index - opening.size].event
+    event = Event { ..event, kind: :sends, message: :pay }
+  }
+
+  case
 }

@@ -1,3 +1,5 @@
+import ./cases { Case }
+
 // Seven lines, so a line that's added to them is line 8.
 const declarations = """
   sides payer, hub
@@ -163,4 +165,16 @@ test "a reference is checked at each transition that makes it" {
     new -> paid: payer resends pay to hub
     """)
     == "10: this needs an earlier pay from payer to hub, but it can come first"
+}
+
+test "a description is refused just if a payment can reach a reference too early" (case: Case) {
+  text = case.description()
+  early = case.moves().filter(move => case.is_too_early(move)).map(move => move.wording())
+  _ = parse(text) catch mistake {
+    expect mistake.message.starts_with("this needs an earlier ")
+    expect mistake.line is some(line) and early.has(text.lines()[line - 1])
+    return
+  }
+
+  expect early.is_empty()
 }
