@@ -163,30 +163,129 @@ fn sample_for(test: Written, before: [Event], event: Event, id: Str) -> Text {
   sample
 }
 
-fn expect_right_sheet(case: Case, cast: Cast, tests: [Written], sheet: [List<Text>]) {
-  rows = sheet.filter(row => row[0] == cases.name_of(cast))
-  expect rows.filter(row => row[1] != "").map(row => (row[1], row[3]))
-    == tests.flat_map(test => test.walk.map(index => (test.name, "{index + 1}")))
-  for index in 0..case.moves().size {
-    is_listed = rows.any(row => row[3] == "{index + 1}" and row[6] != "")
-    expect is_listed != tests.any(test => test.walk.has(index))
-  }
-}
-
 test "the written files keep the spec's rules" (drawn: Case) {
   case = drawn.mended()
   files = files_for(case)
   tests = read_tests(files)
   expect case.casts().flat_map(cast => tests_of(tests, cast)) == tests
 
-  sheet = csv.rows(files.get("coverage.csv") else "", ',')
-  for cast in case.casts() {
-    expect_right_walks(case, cast, tests_of(tests, cast))
-    expect_right_sheet(case, cast, tests_of(tests, cast), sheet)
-  }
+  for cast in case.casts() { expect_right_walks(case, cast, tests_of(tests, cast)) }
 
   var ids = Set<Text>()
   for test in tests { expect_matching(case, test, edit ids) }
+}
+
+// The reports are compared a row at a time, with a | between cells.
+
+// Each move's number, line and wording.
+fn key_rows(case: Case) -> List<Text> {
+  moves = case.moves()
+  lines = case.line_numbers()
+  List.filled_by(moves.size, index => "{index + 1}|{lines[index]}|{moves[index].wording()}")
+}
+
+fn left_out(case: Case, tests: [Written]) -> List<Int> {
+  List
+    .filled_by(case.moves().size, index => Int(index))
+    .filter(index => not tests.any(test => test.walk.has(index)))
+}
+
+fn sheet_rows(case: Case, tests: [Written]) -> List<Text> {
+  key = key_rows(case)
+  var rows: List<Text> = ["banks|test|step|number|line|transition|why left out"]
+  for cast in case.casts() {
+    banks = cases.name_of(cast)
+    own = tests_of(tests, cast)
+    for test in own {
+      for at, index in test.walk { rows.push("{banks}|{test.name}|{at + 1}|{key[index]}|") }
+    }
+
+    for index in left_out(case, own) {
+      rows.push("{banks}|||{key[index]}|{case.reason(cast, case.moves()[index])}")
+    }
+  }
+
+  rows
+}
+
+fn summary_rows(case: Case, tests: [Written]) -> List<Text> {
+  key = key_rows(case)
+  untested = left_out(case, tests)
+  test_count = if tests.size == 1 { "1 test" } else { "{tests.size.with_commas()} tests" }
+  var rows: List<Text> = [
+    "Payment certification",
+    "{test_count}, covering {key.size - untested.size} of {key.size} transitions",
+    "Banks|Tests|Transitions",
+  ]
+  for cast in case.casts() {
+    own = tests_of(tests, cast)
+    rows.push("{cases.name_of(cast)}|{own.size}|{key.size - left_out(case, own).size}")
+  }
+
+  if not untested.is_empty() { rows.append(["In no script", "No.|Line|Transition|Why"]) }
+  for index in untested {
+    why = case.fault(case.moves()[index]) else "no bank has the features for a walk through it"
+    rows.push("{key[index]}|{why}")
+  }
+
+  rows
+}
+
+// One lineup's part of coverage.txt.
+fn section_rows(case: Case, cast: Cast, tests: [Written]) -> List<Text> {
+  moves = case.moves()
+  var rows: List<Text> = [cases.name_of(cast)]
+  rows.push(
+    if tests.is_empty() {
+      "No tests: no walk from start to finish applies."
+    } else {
+      "Test|Ends in|Features|Transitions, in order"
+    }
+  )
+
+  for test in tests {
+    var features = List<Text>(), numbers = List<Text>()
+    for index in test.walk {
+      for need in moves[index].needs {
+        if need.side is some(side) and cases.bank_on(cast, side) is none { continue }
+        features.push_unique(need.wording())
+      }
+
+      is_unique = tests.count(other => other.walk.has(index)) == 1
+      numbers.push(if is_unique { "{index + 1}*" } else { "{index + 1}" })
+    }
+
+    if features.is_empty() { features.push("-") }
+    end = moves[test.walk[test.walk.size - 1]].to
+    rows.push("{test.name}|{end}|{features.join(", ")}|{numbers.join(" ")}")
+  }
+
+  omitted = left_out(case, tests)
+  if not omitted.is_empty() { rows.push("Left out|Why") }
+  for index in omitted { rows.push("{index + 1}|{case.reason(cast, moves[index])}") }
+  rows
+}
+
+// Two or more spaces separate the cells of a table.
+fn read_rows(text: Str) -> List<Text> {
+  text.lines().filter(line => not line.is_empty()).map(line => {
+    line.split_text("  ").map(cell => cell.trim()).filter(cell => not cell.is_empty()).join("|")
+  })
+}
+
+test "the reports say just what the scripts cover, and why the rest is left out" (drawn: Case) {
+  case = drawn.mended()
+  files = files_for(case)
+  tests = read_tests(files)
+  expect csv.rows(files.get("coverage.csv") else "", ',').map(row => row.join("|"))
+    == sheet_rows(case, tests)
+
+  var rows = summary_rows(case, tests)
+  rows.append(["Transitions", "No.|Line|Transition"])
+  rows.append(key_rows(case))
+  rows.push("Below, * marks a transition that no other test in its table covers.")
+  for cast in case.casts() { rows.append(section_rows(case, cast, tests_of(tests, cast))) }
+  expect read_rows(files.get("coverage.txt") else "") == rows
 }
 
 const example: [u8] = embed "../examples/instant.txt"

@@ -173,6 +173,16 @@ pub fn Case.description(self) -> Text {
   lines.join("\n")
 }
 
+// The line of the description that each move is on.
+pub fn Case.line_numbers(self) -> List<Int> {
+  var numbers = List<Int>()
+  for at, line in @description().lines() {
+    if line.contains(" -> ") { numbers.push(at + 1) }
+  }
+
+  numbers
+}
+
 // Who has to be tested, in order.
 pub fn Case.casts(self) -> List<Cast> {
   var casts = List<Cast>()
@@ -228,6 +238,21 @@ pub fn Case.shortest(self, cast: Cast) -> List<Int?> {
     if not usable.has(move) { return none }
     some((try before.get(move.from)) + 1 + (try after.get(move.to)))
   })
+}
+
+// Why no bank could take the move, whatever its features.
+pub fn Case.fault(self, move: Move) -> Text? {
+  if not @from_start(@moves()).has(move.from) { return "it can't be reached from the start" }
+  if not @to_finish(@moves()).has(move.to) { return "no finish can be reached after it" }
+  none
+}
+
+// Why the banks get no test of a move that's left out.
+pub fn Case.reason(self, cast: Cast, move: Move) -> Text {
+  if @fault(move) is some(fault) { return fault }
+  (bank, feature) =
+    @lacking(cast, move).first() else return "every walk through it needs a feature that's lacking"
+  "{bank.name} lacks {feature.name}"
 }
 
 // Whether a payment can get to the move with no earlier message for it to repeat or quote.
