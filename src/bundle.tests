@@ -7,7 +7,7 @@ import ./parse { parse }
 type Files = Map<Text, Text>
 
 // A numbered step of a script, with the lines below it.
-data Step { order: Text, id: Text = "", sample: Text = "", move: Int? = none }
+data Step { order: Text, id: Text = "", path: Text = "", sample: Text = "", move: Int? = none }
 
 // A test, as its files show it. It has a script for each side, and `walk` lists its moves.
 data Written { name: Text, cast: Cast, scripts: List<List<Step>>, walk: List<Int> }
@@ -30,6 +30,7 @@ fn read_script(files: Files, folder: Str, name: Str) -> List<Step> {
     match line.words().list() {
       ["Id", id, "as", "in", path] => {
         steps[steps.size - 1].id = id.trim_suffix(",")
+        steps[steps.size - 1].path = path
         steps[steps.size - 1].sample = files.get("{folder}/{path}") else panic("no sample {path}")
       }
       ["CHECK:", "move", index] => {
@@ -163,16 +164,60 @@ fn sample_for(test: Written, before: [Event], event: Event, id: Str) -> Text {
   sample
 }
 
+// The lines around a script's steps. `suite` has all the tests with the same players.
+fn expect_right_frames(case: Case, files: Files, test: Written, suite: [Written]) {
+  moves = case.moves()
+  own = Set.of(test.walk).keys().filter(index => suite.count(other => other.walk.has(index)) == 1)
+  purpose = own.map(index => "  {moves[index].wording()}\n").join("")
+  end = moves[test.walk[test.walk.size - 1]].to
+  for side in Side.all {
+    script = files.get("{test.folder(side)}/{test.name}-{side.name}.txt") else ""
+    partners = Side.all.filter(other => other != side).map(other => test.role(other)).join(", ")
+    expect script.contains("Test {test.name}: script for {test.role(side)}\n\nWith: {partners}\n")
+    expect script.contains("This test is here to cover:\n{purpose}\n")
+    expect script.contains("The payment ends in the state {end}.\n")
+  }
+}
+
+fn Written.folder(self, side: Side) -> Text {
+  if cases.bank_on(@cast, side) is some(bank) { "banks/{bank.name}" } else { "simulator" }
+}
+
+fn Written.role(self, side: Side) -> Text {
+  player = if cases.bank_on(@cast, side) is some(bank) { bank.name } else { "the simulator" }
+  "{player} as {side.name}"
+}
+
+// A player gets the samples that its scripts name, and none of anyone else's messages.
+fn expect_no_stray_samples(files: Files, tests: [Written]) {
+  var named = Set<Text>()
+  for test in tests {
+    for side in Side.all {
+      for step in test.scripts[Int(side)] {
+        expect step.path.is_empty() or not step.order.starts_with("WAIT")
+        named.add("{test.folder(side)}/{step.path}")
+      }
+    }
+  }
+
+  expect files.keys().filter(path => path.contains("/messages/") and not named.has(path)) == []
+}
+
 test "the written files keep the spec's rules" (drawn: Case) {
   case = drawn.mended()
   files = files_for(case)
   tests = read_tests(files)
   expect case.casts().flat_map(cast => tests_of(tests, cast)) == tests
 
-  for cast in case.casts() { expect_right_walks(case, cast, tests_of(tests, cast)) }
+  for cast in case.casts() {
+    suite = tests_of(tests, cast)
+    expect_right_walks(case, cast, suite)
+    for test in suite { expect_right_frames(case, files, test, suite) }
+  }
 
   var ids = Set<Text>()
   for test in tests { expect_matching(case, test, edit ids) }
+  expect_no_stray_samples(files, tests)
 }
 
 // The reports are compared a row at a time, with a | between cells.

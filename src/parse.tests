@@ -109,6 +109,20 @@ test "a feature is needed of every bank or of one side" {
   ]
 }
 
+test "a line may list several features, and a pairing several banks" {
+  scheme = parse_with("""
+    sides payee
+    bank Elm plays hub, payee
+      supports recall, retry
+    pair Ash as payer, Elm as hub, Elm as payee
+    pair Ash as payer, Elm as hub
+    pair Ash as payer, Elm as payee
+    """)
+  expect scheme.bank("Elm").features.keys() == ["recall", "retry"]
+  expect scheme.pairings.map(lineup => lineup.map(seat => seat.side).join(" "))
+    == ["payer hub payee", "payer hub", "payer payee"]
+}
+
 test "a feature that's needed of one side can be needed of another too" {
   scheme = parse_with("""
     new -> paid: hub does x
@@ -165,6 +179,17 @@ test "a reference is checked at each transition that makes it" {
     new -> paid: payer resends pay to hub
     """)
     == "10: this needs an earlier pay from payer to hub, but it can come first"
+}
+
+test "each id that a sample quotes has to have been sent" {
+  expect mistake_with("""
+    message ok
+    message done
+      | $\{id of pay} $\{id of ok}
+    new -> sent: payer sends pay to hub
+    sent -> paid: hub sends done to payer
+    """)
+    == "12: this needs an earlier ok between hub and payer, but there's none on the way by lines: 11"
 }
 
 test "a description is refused just if a payment can reach a reference too early" (case: Case) {
