@@ -91,10 +91,12 @@ fn plan_suite(scheme: Scheme, flow: Flow, lineup: Lineup, first_number: Int) -> 
   is_open =
     scheme.transitions.map(transition => missing_feature(scheme, lineup, transition) is none)
   found = walks.cover(flow, is_open)
+
+  // What `cover` claims of the numbered graph is true of the described states.
   prove every walk: Walk {
     walks.is_walk(flow, is_open, walk) == can_take(scheme, lineup, walk)
   } by {
-    walks_are_paths(scheme, flow, is_open, walk)
+    walks_are_paths(scheme, flow, is_open, walk)  // Each state has one number.
   }
 
   Suite { lineup, first_number, omissions: omissions(scheme, flow, lineup, found), walks: found }

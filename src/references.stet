@@ -82,6 +82,8 @@ fn first_unmet_use(scheme: Scheme, flow: Flow, reference: Reference, users: [Siz
 
   is_open = scheme.transitions.map(transition => not reference.matches(transition.event))
   is_reached = walks.reached(flow, is_open)
+
+  // A route that hasn't met the reference yet is still in the states that were reached.
   prove every route: Walk, at: Size {
     if scheme.leads_from(scheme.start, route)
         and at < route.size
@@ -89,7 +91,7 @@ fn first_unmet_use(scheme: Scheme, flow: Flow, reference: Reference, users: [Siz
       is_reached[flow.edges[route[at]].from]
     }
   } by {
-    route_is_reached(scheme, flow, is_open, is_reached, route, at)
+    route_is_reached(scheme, flow, is_open, is_reached, route, at)  // By induction on its steps.
   }
 
   index = try users.first_where(user => is_reached[flow.edges[user].from])

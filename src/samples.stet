@@ -19,9 +19,6 @@ pub fn for_test(scheme: Scheme, test: Test) -> List<Sample?> {
 
   var samples = List<Sample?>()
   for at, step in test.steps {
-    invariant samples.size == at
-    invariant every done in 0..at { is_sample_of(test, samples, done) }
-
     next: Sample? = match step.event {
       :send(send) if send.is_duplicate =>
         samples[references.repeated_by(send).latest_in(test.steps[..at])]

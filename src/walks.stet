@@ -68,7 +68,6 @@ pub fn reached(flow: Flow, is_open: [Bool]) -> List<Bool> {
 
   var arrows = List<(Int, Int)>()
   for index, edge in flow.edges {
-    invariant index <= is_open.size
     invariant every at, done in flow.edges[..index] {
       if is_open[at] { arrows.has((Int(done.from), Int(done.to))) }
     }
@@ -85,7 +84,6 @@ pub fn finishing(flow: Flow, is_open: [Bool]) -> List<Bool> {
 
   var arrows = List<(Int, Int)>()
   for index, edge in flow.edges {
-    invariant index <= is_open.size
     invariant every at, done in flow.edges[..index] {
       if is_open[at] { arrows.has((Int(done.to), Int(done.from))) }
     }
@@ -111,7 +109,6 @@ fn spread(origins: [Int], state_count: Size, arrows: [(Int, Int)]) -> List<Bool>
   found = network.reachable(origins)
   var flags = List.filled(state_count, false)
   for at, state in found {
-    invariant flags.size == state_count
     invariant every other, flag in flags { flag == found[..at].any(seen => Int(seen) == other) }
 
     flags[Int(state)] = true
