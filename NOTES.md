@@ -26,6 +26,7 @@
 - Transitions that are left out don't change the exit code, and nor does a bank that gets no tests.
 - A description is refused if a payment could reach a `resends`, or a sample's `${id of MESSAGE}`,
   before any such message was sent. A dropped message counts as sent.
+- `${id of MESSAGE}` passes over duplicates, and gives the id of the latest new message.
 - Only a description's first mistake is reported.
 - Two names of one kind can't differ only in case, since some become file names.
 - A `pair` line that puts the same banks on the same sides as an earlier one adds no tests.
