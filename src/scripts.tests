@@ -17,8 +17,8 @@ const description = """
     check payer: the balance is as it was
   """
 
-fn written_for(side: Str) -> Text {
-  scheme = parse(description)
+fn written_for(side: Str, more_lines: Str = "") -> Text {
+  scheme = parse("{description}\n{more_lines}")
   suite = plan.plan(scheme)[0]
   expect suite.walks.size == 1
   test = suite.test_at(0, scheme, walks.unique_edges(suite.walks))
@@ -75,4 +75,12 @@ test "a duplicate is called one at both ends" {
   send = Send { from: "payer", to: "hub", message: "pay", is_duplicate: true }
   expect sentence(:send(send), :send(send)) == "SEND an exact duplicate of pay to hub."
   expect sentence(:receive(send), :send(send)) == "RECEIVE an exact duplicate of pay from payer."
+}
+
+test "a step has each of its side's checks, however many there are" {
+  checks = ["a", "b", "c", "d", "e"]
+  more = checks.map(text => "check hub: not {text}\ncheck payer: {text}").join("\n")
+  expect written_for("payer", more).contains(
+    "CHECK: the balance is as it was\n{checks.map(text => "   CHECK: {text}\n").join("")}\n"
+  )
 }
