@@ -48,6 +48,7 @@ pub fn plan(scheme: Scheme) -> List<Suite> {
   claim are_all_lineups(scheme, result.map(suite => suite.lineup))
   claim every suite in result { is_sound(scheme, suite) }
   claim every suite in result { has_true_reasons(scheme, suite.lineup, suite.omissions) }
+  claim every suite in result { walks.are_all_needed(suite.walks) }
 
   // No bank meets a feature that it lacks, at any step of any test.
   claim every suite in result {
@@ -87,6 +88,7 @@ fn plan_suite(scheme: Scheme, flow: Flow, lineup: Lineup, first_number: Int) -> 
   claim result.lineup == lineup
   claim is_sound(scheme, result)
   claim has_true_reasons(scheme, lineup, result.omissions)
+  claim walks.are_all_needed(result.walks)
 
   is_open =
     scheme.transitions.map(transition => missing_feature(scheme, lineup, transition) is none)

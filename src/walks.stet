@@ -149,6 +149,7 @@ pub fn cover(flow: Flow, is_open: [Bool]) -> List<Walk> {
   require is_open.size == flow.edges.size
   claim every walk in result { is_walk(flow, is_open, walk) }
   claim misses_nothing(flow, is_open, result)
+  claim are_all_needed(result)
 
   var back = routes_back_to_start(flow, is_open), onward = routes_to_finish(flow, is_open)
 
@@ -183,21 +184,49 @@ pub fn cover(flow: Flow, is_open: [Bool]) -> List<Walk> {
 
 // Drops each walk whose edges are all in the walks that remain.
 fn without_redundant(take walks: List<Walk>, edge_count: Size) -> List<Walk> {
+  claim are_all_needed(result)
+
+  spec given = walks
   var uses = List.filled(edge_count, 0)
-  for walk in walks {
-    for edge in Set.of(walk) { uses[edge] += 1 }
+  for at, walk in walks {
+    invariant uses.size == edge_count
+    invariant every edge, count in uses { count == takers(walks[..at], edge) }
+
+    count_uses(edit uses, walk, 1)
   }
 
   var kept = List<Walk>()
-  for walk in take walks {
+  for at, walk in take walks {
+    invariant uses.size == edge_count
+    invariant every edge, count in uses { count == takers(kept, edge) + takers(given[at..], edge) }
+    invariant every done in kept {
+      any edge in done { edge < edge_count and uses[edge] == 1 }
+    }
+
     if walk.any(edge => uses[edge] == 1) {
       kept.push(walk)
     } else {
-      for edge in Set.of(walk) { uses[edge] -= 1 }
+      count_uses(edit uses, walk, -1)
     }
   }
 
   kept
+}
+
+// An edge that the walk takes twice is counted once.
+fn count_uses(edit uses: [Int], walk: Walk, change: Int) {
+  claim every edge, count in uses {
+    count == (old uses)[edge] + if walk.has(edge) { change } else { 0 }
+  }
+
+  edges = Set.of(walk)
+  for edge in edges {
+    invariant every other, count in uses {
+      count == (old uses)[other] + if walk.has(other) and not _rest.has(other) { change } else { 0 }
+    }
+
+    uses[edge] += change
+  }
 }
 
 // The edges that only one of the walks takes.
@@ -229,6 +258,15 @@ pub spec fn misses_nothing(flow: Flow, is_open: [Bool], walks: [Walk]) -> Bool {
     }
   }
 }
+
+// Whether each walk takes an edge that no other does.
+pub spec fn are_all_needed(walks: [Walk]) -> Bool {
+  every walk in walks {
+    any edge in walk { takers(walks, edge) == 1 }
+  }
+}
+
+spec fn takers(walks: [Walk], edge: Int) -> Int { walks.count(walk => walk.has(edge)) }
 
 // Whether the start is flagged, and no open edge leads out of the flagged states.
 pub spec fn has_all_reached(flow: Flow, is_open: [Bool], is_reached: [Bool]) -> Bool {

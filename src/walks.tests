@@ -30,6 +30,10 @@ test "there's no walk of no steps" { expect cover_all(flow_of(1, [0], [])).is_em
 
 test "a walk that later ones make redundant is dropped" {
   expect without_redundant([[0, 1, 1], [0, 2], [3, 1]], 4) == [[0, 2], [3, 1]]
+
+  // The search begins with [0, 2, 7], and then has to take each of those edges again.
+  flow = flow_of(5, [4], [(0, 1), (2, 4), (1, 3), (0, 1), (0, 1), (1, 2), (2, 4), (3, 4)])
+  expect cover_all(flow) == [[0, 5, 6], [3, 5, 1], [4, 2, 7]]
 }
 
 test "an edge that one walk repeats is still unique to it" {
