@@ -188,16 +188,10 @@ fn without_redundant(take walks: List<Walk>, edge_count: Size) -> List<Walk> {
 
   spec given = walks
   var uses = List.filled(edge_count, 0)
-  for at, walk in walks {
-    invariant uses.size == edge_count
-    invariant every edge, count in uses { count == takers(walks[..at], edge) }
-
-    count_uses(edit uses, walk, 1)
-  }
+  for walk in walks { count_uses(edit uses, walk, 1) }
 
   var kept = List<Walk>()
   for at, walk in take walks {
-    invariant uses.size == edge_count
     invariant every edge, count in uses { count == takers(kept, edge) + takers(given[at..], edge) }
     invariant every done in kept {
       any edge in done { edge < edge_count and uses[edge] == 1 }
