@@ -53,6 +53,11 @@ test "a message with no template gets a plain sample" {
   ]
 }
 
+test "a fixed-width sample keeps its padding" {
+  samples = samples_of("message pay\n  | 0200 SMITH     \nnew -> paid: payer sends pay to hub")
+  expect samples[0]?.contents == "0200 SMITH     \n"
+}
+
 expect extension("0200 F23A") == "txt"
 
 test "a duplicate repeats the latest original that went the same way" {
