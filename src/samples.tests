@@ -58,6 +58,36 @@ test "a fixed-width sample keeps its padding" {
   expect samples[0]?.contents == "0200 SMITH     \n"
 }
 
+// What a sample is made of, as it's described and as the first step of a test fills it in.
+table Part   | described: Str | filled: Str {
+  space      | " "            | " "
+  tab        | "\t"           | "\t"
+  wide_space | "\u{a0}"       | "\u{a0}"
+  word       | "é"            | "é"
+  comma      | ","            | ","
+  bar        | "|"            | "|"
+  hash       | "#"            | "#"
+  arrow      | "->"           | "->"
+  brace      | "}"            | "}"
+  dollar     | `${$}`         | "$"
+  id         | `${id}`        | "T001-M01"
+}
+
+test "a sample is just what was described, with its blanks filled in" (
+  first: List<Part>,
+  rest: List<List<Part>>,
+) {
+  indent = each("", " \t")
+  ending = each("\n", "\r\n")
+  var described = "message pay{ending}", filled = ""
+  for line in [first] + rest {
+    described += "{indent}| {line.map(part => part.described).join("")}{ending}"
+    filled += "{line.map(part => part.filled).join("")}\n"
+  }
+
+  expect samples_of("{described}new -> paid: payer sends pay to hub")[0]?.contents == filled
+}
+
 expect extension("0200 F23A") == "txt"
 
 test "a duplicate repeats the latest original that went the same way" {
