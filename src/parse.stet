@@ -58,7 +58,8 @@ fn missing(what: Str) -> Mistake { Mistake { line: none, message: "there's no {w
 fn Parser.mistake(self, take message: Text) -> Mistake { Mistake { line: @line, message } }
 
 fn Parser.read_line(edit self, whole: Str) {
-  line = whole.trim()
+  // Spaces at the end of a sample's line are part of it, as in a record of fixed width.
+  line = if whole.trim_start().starts_with("|") { whole.trim_start() } else { whole.trim() }
   if line.is_empty() or line.starts_with("#") { return }
   if line.chars.any(c => c != '\t' and c.is_unsafe_to_print()) {
     fail @mistake("the line has a control character")

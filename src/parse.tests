@@ -154,6 +154,7 @@ test "mistakes about banks and features are refused" {
 
 test "mistakes in a sample are refused" {
   expect mistake_with("states more\n| x") == "9: a line of a sample belongs below a message"
+  expect mistake_with("| x\u{c}") == "8: the line has a control character"
   expect mistake_with(`| ${id`) == "8: a `$\{` has no `}`"
   expect mistake_with(`| ${amount}`).starts_with("8: `amount` isn't one of id, ")
   expect mistake_with(`| ${player of payee}`) == "8: no side named `payee` is declared above"
