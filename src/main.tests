@@ -175,6 +175,13 @@ test "a transition that only a later bank can take is in a script" with scenario
   })
 }
 
+test "a tab in a transition is a space in the report" with scenarios {
+  with_tool(() => {
+    write_file("in", description.replace("does a refund", "does a\trefund"))
+    expect run_command("in").stdout == "{summary}\n{tables}"
+  })
+}
+
 test "a bank that can take no test is told so" with scenarios {
   with_tool(() => {
     write_file("empty", "sides a\nbank Ash plays a\nstart new\nfinish paid")
