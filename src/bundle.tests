@@ -12,8 +12,8 @@ data Step { order: Text, id: Text = "", path: Text = "", sample: Text = "", move
 // A test, as its files show it. It has a script for each side, and `walk` lists its moves.
 data Written { name: Text, cast: Cast, scripts: List<List<Step>>, walk: List<Int> }
 
-fn files_for(case: Case) -> Files {
-  scheme = parse(case.description())
+fn files_for(description: Str) -> Files {
+  scheme = parse(description)
   var files: Files = Map()
   each_file(scheme, plan.plan(scheme), (path, text) => {
     expect not files.has(path)
@@ -205,7 +205,7 @@ fn expect_no_stray_samples(files: Files, tests: [Written]) {
 
 test "the written files keep the spec's rules" (drawn: Case) {
   case = drawn.mended()
-  files = files_for(case)
+  files = files_for(case.description())
   tests = read_tests(files)
   expect case.casts().flat_map(cast => tests_of(tests, cast)) == tests
 
@@ -320,7 +320,7 @@ fn read_rows(text: Str) -> List<Text> {
 
 test "the reports say just what the scripts cover, and why the rest is left out" (drawn: Case) {
   case = drawn.mended()
-  files = files_for(case)
+  files = files_for(case.description())
   tests = read_tests(files)
   expect csv.rows(files.get("coverage.csv") else "", ',').map(row => row.join("|"))
     == sheet_rows(case, tests)
@@ -331,6 +331,31 @@ test "the reports say just what the scripts cover, and why the rest is left out"
   rows.push("Below, * marks a transition that no other test in its table covers.")
   for cast in case.casts() { rows.append(section_rows(case, cast, tests_of(tests, cast))) }
   expect read_rows(files.get("coverage.txt") else "") == rows
+}
+
+// `none` is a tab, which would otherwise be drawn too seldom.
+test "the engineer's own words reach the script and both tables" (drawn: List<Char?>) {
+  chars = drawn.filter(char => not (char is some(c) and c.is_unsafe_to_print()))
+  words = "({chars.map(char => "{char else '\t'}").join("")})"
+  files = files_for("""
+    title {words}
+    sides a
+    bank Ash plays a
+    start new
+    states stuck
+    finish paid
+    new -> paid: a does {words}
+      check a: {words}
+    paid -> stuck: a does {words}
+    """)
+  script = files.get("banks/Ash/T001-a.txt") else ""
+  expect script.starts_with("{words}\n") and script.contains("1. DO {words}\n   CHECK: {words}\n")
+
+  // A tab would spoil the columns.
+  cell = "a does {words.replace("\t", " ")}"
+  report = files.get("coverage.txt") else ""
+  expect report.contains("new -> paid: {cell}\n")
+  expect report.contains("paid -> stuck: {cell}  no finish can be reached after it\n")
 }
 
 const example: [u8] = embed "../examples/instant.txt"
