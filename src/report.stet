@@ -165,5 +165,7 @@ pub fn spreadsheet(scheme: Scheme, suites: [Suite]) -> Text {
 
 // Lines the cells up in columns, and indents them.
 pub fn table_of(header: List<Text>, rows: List<List<Text>>) -> Text {
-  unicode.format_table([header] + rows, []).lines().map(line => "  {line}\n").join("")
+  // format_table would show a tab as a damaged character.
+  cells = ([header] + rows).map(row => row.map(cell => cell.replace("\t", " ")))
+  unicode.format_table(cells, []).lines().map(line => "  {line}\n").join("")
 }
