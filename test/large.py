@@ -1,6 +1,8 @@
 #!/usr/bin/env python3
 # Runs the built program, $PROGRAM, on descriptions far larger than any real payment's.
 import os
+import resource
+import shutil
 import subprocess
 
 HEAD = ["sides a, b", "bank Ash plays a", "start s0", "finish end",
@@ -14,9 +16,17 @@ def run(lines, *options):
     return subprocess.run(command, check=True, capture_output=True, text=True).stdout.splitlines()
 
 
-def chain(length):
+def seconds_to_write(lines):
+    """The program's own processor time, which a busy machine or a slow disk hardly changes."""
+    shutil.rmtree("out", ignore_errors=True)
+    before = resource.getrusage(resource.RUSAGE_CHILDREN).ru_utime
+    run(lines, "--out", "out")
+    return resource.getrusage(resource.RUSAGE_CHILDREN).ru_utime - before
+
+
+def chain(length, event="b sends ok to a"):
     lines = [f"states s{n}" for n in range(1, length)] + ["s0 -> s1: a sends pay to b"]
-    lines += [f"s{n} -> s{n + 1}: b sends ok to a" for n in range(1, length - 1)]
+    lines += [f"s{n} -> s{n + 1}: {event}" for n in range(1, length - 1)]
     return lines + [f"s{length - 1} -> end: a resends pay to b"]
 
 
@@ -33,3 +43,8 @@ assert run(fan(50_000))[1] == "50,000 tests, covering 100,000 of 100,000 transit
 run(fan(1_000), "--out", "out")
 assert len(os.listdir("out/banks/Ash/messages")) == 2_000
 assert open("out/simulator/messages/T1000-M02-ok.txt").read() == "T1000-M01\n"
+
+seconds = seconds_to_write(chain(100_000, "a resends pay to b"))
+assert seconds < 15, f"a test of 100,000 duplicates took {seconds:.0f} s to write"
+assert "100000. SEND an exact duplicate of pay to b.\n        Id T001-M01," in open(
+    "out/banks/Ash/T001-a.txt").read()
