@@ -48,3 +48,10 @@ seconds = seconds_to_write(chain(100_000, "a resends pay to b"))
 assert seconds < 15, f"a test of 100,000 duplicates took {seconds:.0f} s to write"
 assert "100000. SEND an exact duplicate of pay to b.\n        Id T001-M01," in open(
     "out/banks/Ash/T001-a.txt").read()
+
+# Whatever a step does, it costs about as much as a new message, however many steps came before.
+usual = seconds_to_write(chain(30_000, "a sends pay to b"))
+for event in ["b sends ok to a", "a sends ok to b, dropped", "a resends pay to b",
+              "a resends pay to b, dropped", "a times out after 1s", "a does a review"]:
+    seconds = seconds_to_write(chain(30_000, event))
+    assert seconds < 4 * usual, f"`{event}` took {seconds:.1f} s, and new messages {usual:.1f} s"
