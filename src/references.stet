@@ -27,14 +27,47 @@ fn Reference.matches(self, event: Event) -> Bool {
     and (is_same_way or (@is_either_way and is_other_way))
 }
 
-// The position of the latest of these steps that sends the message.
-pub fn Reference.latest_in(self, earlier: [Transition]) -> Size {
-  proved require earlier.any(step => @is_met_by(step.event))
-  claim never panics
-  claim result < earlier.size and @is_met_by(earlier[result].event)
-  claim every later in result + 1..earlier.size { not @is_met_by(earlier[later].event) }
+// The steps of a test so far. It finds an earlier message without going back through them.
+pub type History {
+  pub readonly steps: ProofOnly<List<Transition>> = proof_only([]),
+  size: Size = 0,
+  positions: Map<Reference, Size> = Map(),
+}
+  claim @size == @steps.size
+  claim every reference: Reference {
+    match @positions.get(reference) {
+      some(at) => reference.is_last_met_at(@steps, at)
+      none => every step in @steps { not reference.is_met_by(step.event) }
+    }
+  }
 
-  earlier.find_last_where(step => @matches(step.event))
+pub fn History.new() -> History {
+  claim result.steps.size == 0
+
+  History {}
+}
+
+pub fn History.add(edit self, step: Transition) {
+  claim @steps == old @steps + [step]
+
+  if step.event is :send(send) and not send.is_duplicate {
+    quoted = quoted_by(send, send.message)
+    @positions[repeated_by(send)] = @size
+    @positions[quoted] = @size
+    @positions[Reference { ..quoted, from: send.to, to: send.from }] = @size
+  }
+
+  @size += 1
+  @steps = proof_only(@steps + [step])
+}
+
+// The position of the latest step that sends the message.
+pub fn History.latest(self, reference: Reference) -> Size {
+  proved require @steps.any(step => reference.is_met_by(step.event))
+  claim never panics
+  claim reference.is_last_met_at(@steps, result)
+
+  @positions.get(reference)
     else panic("the parser refuses a reference that a walk could leave unmet")
 }
 
@@ -138,6 +171,13 @@ pub spec fn Reference.is_met_by(self, event: Event) -> Bool {
     and not send.is_duplicate
     and ((send.from, send.to) == (@from, @to)
       or (@is_either_way and (send.from, send.to) == (@to, @from)))
+}
+
+// Whether the step at `at` meets the reference, and no later one does.
+pub spec fn Reference.is_last_met_at(self, steps: [Transition], at: Int) -> Bool {
+  0 <= at < steps.size
+    and @is_met_by(steps[at].event)
+    and every later in at + 1..steps.size { not @is_met_by(steps[later].event) }
 }
 
 // Whether every way from the start to the transition at `index` sends the message first.

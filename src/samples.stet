@@ -1,6 +1,6 @@
 // Gives each message of a test an id, and fills in a sample of it.
 import ./plan { Test }
-import ./references
+import ./references { History }
 import ./scheme { Piece, Scheme, Send }
 
 // `path` is relative to the folder of the script that names it.
@@ -17,26 +17,29 @@ pub fn for_test(scheme: Scheme, test: Test) -> List<Sample?> {
   claim result.size == test.steps.size
   claim every at in 0..result.size { is_sample_of(test, result, at) }
 
-  var samples = List<Sample?>()
+  var samples = List<Sample?>(), history = History()
   for at, step in test.steps {
+    invariant history.steps == test.steps[..at]
+
     next: Sample? = match step.event {
-      :send(send) if send.is_duplicate =>
-        samples[references.repeated_by(send).latest_in(test.steps[..at])]
-      :send(send) => sample(scheme, test, at, send)
+      :send(send) if send.is_duplicate => samples[history.latest(references.repeated_by(send))]
+      :send(send) => sample(scheme, test, history, at, send)
       :timeout(_, _) | :action(_, _) => none
     }
 
     samples.push(next)
+    history.add(step)
   }
 
   samples
 }
 
-fn sample(scheme: Scheme, test: Test, at: Size, send: Send) -> Sample {
+fn sample(scheme: Scheme, test: Test, history: History, at: Size, send: Send) -> Sample {
   proved require references.are_met_in(scheme, test.steps)
   proved require at < test.steps.size
     and test.steps[at].event == :send(send)
     and not send.is_duplicate
+    and history.steps == test.steps[..at]
   claim result.id == message_id(test, at)
 
   written = scheme.message(send.message).template
@@ -48,8 +51,7 @@ fn sample(scheme: Scheme, test: Test, at: Size, send: Send) -> Sample {
     .map(piece => match piece {
       :text(text) => text
       :id => id
-      :id_of(message) =>
-        message_id(test, references.quoted_by(send, message).latest_in(test.steps[..at]))
+      :id_of(message) => message_id(test, history.latest(references.quoted_by(send, message)))
       :payment => payment_id(test)
       :from => party(test, send.from)
       :to => party(test, send.to)
