@@ -141,6 +141,11 @@ fn Parser.read_supports(edit self, features: [Str]) {
       }
   }
 
+  // No other bank gains or loses a feature.
+  claim every other: Text {
+    old @subject == :bank(other) or @scheme.banks.get(other) == (old @scheme).banks.get(other)
+  }
+
   :bank(name) = @subject else fail @mistake("`supports` belongs below a bank")
   var known = List<Text>()
   for word in features { known.push(@known(:feature, word)) }
@@ -257,6 +262,12 @@ fn Parser.read_needs(edit self, features: [Str], side: Text?) {
         == ((old @scheme).transitions[index].needs.has(need)
           or (need.side == side and features.has(need.feature)))
     }
+  }
+
+  // No other transition gains or loses a need.
+  claim @scheme.transitions.size == (old @scheme).transitions.size
+  claim every other, transition in @scheme.transitions {
+    old @subject == :transition(other) or transition == (old @scheme).transitions[other]
   }
 
   :transition(index) = @subject else fail @mistake("`needs` belongs below a transition")
