@@ -1,7 +1,7 @@
 // Gives each message of a test an id, and fills in a sample of it.
 import ./plan { Test }
 import ./references { History }
-import ./scheme { Piece, Scheme, Send }
+import ./scheme { Event, Piece, Scheme, Send }
 
 // `path` is relative to the folder of the script that names it.
 pub data Sample { id: Text, path: Text, contents: Text }
@@ -91,18 +91,23 @@ fn extension(contents: Str) -> Str {
   }
 }
 
-// A new message has its own step's id, and a duplicate is a copy of one that went the same way.
+// A new message has its own step's id, and a duplicate copies the latest that went the same way.
 spec fn is_sample_of(test: Test, samples: [Sample?], at: Int) -> Bool {
   0 <= at < samples.size and at < test.steps.size and match test.steps[at].event {
     :send(send) if send.is_duplicate => samples[at] is not none and any earlier in 0..at {
-      test.steps[earlier].event is :send(original)
-        and not original.is_duplicate
-        and (original.message, original.from, original.to) == (send.message, send.from, send.to)
+      could_be_original(test.steps[earlier].event, send)
         and samples[earlier] == samples[at]
+        and every later in earlier + 1..at { not could_be_original(test.steps[later].event, send) }
     }
     :send(_) => samples[at] is some(sample) and sample.id == message_id(test, at)
     :timeout(_, _) | :action(_, _) => samples[at] is none
   }
+}
+
+spec fn could_be_original(event: Event, duplicate: Send) -> Bool {
+  event is :send(send)
+    and not send.is_duplicate
+    and (send.message, send.from, send.to) == (duplicate.message, duplicate.from, duplicate.to)
 }
 
 // No two steps of a test have the same id.
