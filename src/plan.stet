@@ -50,6 +50,12 @@ pub fn plan(scheme: Scheme) -> List<Suite> {
   claim every suite in result { has_true_reasons(scheme, suite.lineup, suite.omissions) }
   claim every suite in result { walks.are_all_needed(suite.walks) }
 
+  // The tests are numbered from 1, with no gap and no number used twice.
+  claim if result.first() is some(first) { first.first_number == 1 }
+  claim every at in 1..result.size {
+    result[at].first_number == result[at - 1].first_number + result[at - 1].walks.size
+  }
+
   // No bank meets a feature that it lacks, at any step of any test.
   claim every suite in result {
     every walk in suite.walks {
@@ -62,6 +68,9 @@ pub fn plan(scheme: Scheme) -> List<Suite> {
   flow = scheme.flow()
   var suites = List<Suite>(), next_number = 1
   for lineup in lineups(scheme) {
+    invariant next_number
+      == if suites.last() is some(last) { last.first_number + last.walks.size } else { 1 }
+
     suite = plan_suite(scheme, flow, lineup, next_number)
     next_number += suite.walks.size
     suites.push(suite)
@@ -85,7 +94,7 @@ fn lineups(scheme: Scheme) -> List<Lineup> {
 fn plan_suite(scheme: Scheme, flow: Flow, lineup: Lineup, first_number: Int) -> Suite {
   require flow.edges.size == scheme.transitions.size
   proved require is_graph_of(scheme, flow)
-  claim result.lineup == lineup
+  claim result.lineup == lineup and result.first_number == first_number
   claim is_sound(scheme, result)
   claim has_true_reasons(scheme, lineup, result.omissions)
   claim walks.are_all_needed(result.walks)
