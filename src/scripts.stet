@@ -44,6 +44,15 @@ pub proof fn scripts_match(steps: [Transition], side: Text, at: Size) {
   claim if script(steps, side)[at] is :receive(send) | :drop(send) {
     send.to == side and script(steps, send.from)[at] == :send(send)
   }
+
+  // A timeout or an action is for its own side alone, and the others wait.
+  claim if steps[at].event is :timeout(actor, limit) {
+    script(steps, side)[at] == if side == actor { :time_out(limit) } else { :wait }
+  }
+
+  claim if steps[at].event is :action(actor, what) {
+    script(steps, side)[at] == if side == actor { :act(what) } else { :wait }
+  }
 }
 
 // The script as its player reads it.
