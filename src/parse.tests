@@ -27,7 +27,10 @@ test "each kind of transition reads back as it was written" {
     "new -> sent: payer sends pay to hub, dropped",
     "sent -> sent: payer resends pay to hub",
     "sent -> sent: payer resends pay to hub, dropped",
+    "sent -> new: hub times out after 500ms",
     "sent -> new: hub times out after 20s",
+    "sent -> new: hub times out after 5m",
+    "sent -> new: hub times out after 2h",
     "sent -> paid: hub does the booking: debit, then credit",
   )
   expect parse_with(line).transitions.map(transition => transition.wording()) == [line]
@@ -46,6 +49,18 @@ test "checks belong to the transition above" {
     Check { side: "payer", text: "one debit, no more" },
     Check { side: "hub", text: "a credit" },
   ]
+}
+
+test "a line of detail can't reach back past another declaration" {
+  (subject, detail) = each(
+    ("bank Elm plays hub", "supports recall"),
+    ("new -> paid: hub does x", "needs recall"),
+    ("new -> paid: hub does x", "check hub: y"),
+    ("message ok", "| text"),
+  )
+  between = each("title T", "sides payee", "features refund", "states late", "finish lost")
+  mistake = mistake_with("{subject}\n{between}\n{detail}")
+  expect mistake.starts_with("10: ") and mistake.contains(" belongs below a ")
 }
 
 test "a byte-order mark, CR LF and tabs are accepted" {

@@ -119,6 +119,23 @@ test "a reply quotes the id that passed between the same two sides" {
   expect samples[2]?.contents == "T001-M02\n" and samples[3]?.contents == "T001-M01\n"
 }
 
+test "each of many replies quotes the message just before it" {
+  var lines = "message pay\nmessage status\n| $\{id of pay}\nstates s0\nnew -> s0: hub does x\n"
+  for round in 1..=60 {
+    lines += """
+      states asked{round}, s{round}
+      s{round - 1} -> asked{round}: payer sends pay to hub
+      asked{round} -> s{round}: hub sends status to payer
+
+      """
+  }
+
+  samples = samples_of("{lines}s60 -> paid: hub does x")
+  for round in 1..=60 {
+    expect samples[2 * round]?.contents == "T001-M{(2 * round).zero_pad(2)}\n"
+  }
+}
+
 test "a reply that follows a duplicate quotes the original's id" {
   samples = samples_of("""
     message pay
