@@ -9,6 +9,18 @@
   any other bank. Banks are tested against each other too where the description pairs them.
 - **What is "short"?** Here each test is as short as it can be, even if fewer and longer tests would
   take fewer steps in all. A short test is easier to rerun, and its failure is easier to place.
+  It also means that there may be no test of just the plain, successful payment, as in the example.
+- **May a side quote a message that it dropped?** Today it may. If one transfer arrives and a second
+  is dropped, the reply's `${id of transfer}` is the second's, though the script said not to answer
+  that one. That's right if an enquiry has since named it, and otherwise a bank that answers the
+  first won't match the sample. The alternative is to pass over what the quoting side dropped, and
+  to refuse a description that leaves nothing else, which rules out "no such payment" replies.
+- **Is a repeated transition a mistake?** Today each line is a transition, so two that are the same
+  give a bank the same test twice. The alternative is to merge or refuse them, but two lines with
+  different `needs` are the only way to say that either feature will do.
+- **Should a bank take a test in which it only waits?** Today it does, and the transitions there
+  count as covered, even if no bank could play the sides that act. The alternative is to count only
+  the steps in which the bank acts or checks, and to list the rest as left out.
 
 ## Rules that must always hold
 1. Every test can really happen: it begins at the start, follows transitions and ends at a finish.
@@ -28,13 +40,21 @@
   before any such message was sent. A dropped message counts as sent.
 - `${id of MESSAGE}` passes over duplicates, and gives the id of the latest new message.
 - Only a description's first mistake is reported.
+- A comment or a blank line doesn't end a bank, a message or a transition. So if one of those is
+  commented out and its details aren't, they go to the one above, if that's of the same kind.
+- The start may be a finish too, if the `start` line comes first.
+- Outside comments, a control character other than a tab is refused, and so is a mark that changes
+  the direction of text. A tab is a space in the report's tables.
+- A bank may be named like a simulator, as in `SIM-switch`, and samples then don't tell them apart.
 - Two names of one kind can't differ only in case, since some become file names.
 - A `pair` line that puts the same banks on the same sides as an earlier one adds no tests.
 - Tests are numbered from T001 through the whole run: banks in the order declared, and then the
   pairings. The same description always gives the same files, but an edit may renumber the tests.
 - A bank's tests cover the transitions between other sides too. Its script says to wait at those.
-- A transition that a longer test takes on its way gets no test of its own, so there may be no test
-  of just the plain, successful payment.
+- A transition that a longer test takes on its way gets no test of its own.
 - A sample is saved as .xml if it starts with `<`, as .json if with `{`, and otherwise as .txt.
   It isn't checked against any schema.
-- The folder that holds the output folder has to exist, and the output folder can't be named as `.`.
+- The folder that holds the output folder has to exist, and the output folder can't be a link or be
+  named as `.`. An empty one is replaced by a new one, without its group or access list.
+- A run that's killed or interrupted leaves `.partial-tree-of-NAME` beside the output folder, until
+  the next run that writes that folder.
