@@ -215,3 +215,45 @@ test "a reader that goes away ends the tool with 141" with scenarios {
     expect process.wait_for_exit(1m) == 141
   })
 }
+
+// The switch receives one transfer and drops a second. `ending` goes on from there.
+fn write_second_try(ending: Str) {
+  write_file(
+    "in",
+    """
+      sides sender, switch
+      bank Alder plays switch
+      start new
+      states sent, twice, asked
+      finish settled
+      message transfer
+      message enquiry
+        | about $\{id of transfer}
+      message status
+        | about $\{id of transfer}
+      new -> sent: sender sends transfer to switch
+      sent -> twice: sender sends transfer to switch, dropped
+      {ending}
+      """,
+  )
+  expect run_command("in --out o").exit_code == 0
+}
+
+test "a reply answers the transfer that arrived, and not one that was dropped" with scenarios {
+  with_tool(() => {
+    write_second_try("twice -> settled: switch sends status to sender")
+    expect read_file("o/banks/Alder/messages/T001-M03-status.txt") == "about T001-M01\n"
+  })
+}
+
+test "a reply answers a dropped transfer if an enquiry about it arrived" with scenarios {
+  (fate, about) = each(("", "T001-M02"), (", dropped", "T001-M01"))
+  with_tool(() => {
+    write_second_try("""
+      twice -> asked: sender sends enquiry to switch{fate}
+      asked -> settled: switch sends status to sender
+      """)
+    expect read_file("o/banks/Alder/messages/T001-M03-enquiry.txt") == "about T001-M02\n"
+    expect read_file("o/banks/Alder/messages/T001-M04-status.txt") == "about {about}\n"
+  })
+}

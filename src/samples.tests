@@ -147,3 +147,61 @@ test "a reply that follows a duplicate quotes the original's id" {
     """)
   expect samples[2]?.contents == "T001-M01\n"
 }
+
+// The samples of a test that has these events. Only a `pay` has no id to quote.
+fn samples_after(events: [Str]) -> List<Text> {
+  var lines = "message pay\nmessage ask\n| $\{id of pay}\nmessage status\n| $\{id of pay}\n"
+  var state = "new"
+  for at, event in events {
+    lines += "states s{at}\n{state} -> s{at}: {event}\n"
+    state = "s{at}"
+  }
+
+  samples_of("{lines}{state} -> paid: hub does x").filter_map(sample => sample?.contents)
+}
+
+test "a side that knows of no such message quotes the latest, and learns nothing by that" {
+  samples = samples_after([
+    "payer sends pay to hub, dropped",
+    "hub sends status to payer",
+    "payer sends pay to hub, dropped",
+    "hub sends status to payer",
+  ])
+  expect samples[1] == "T001-M01\n" and samples[3] == "T001-M03\n"
+}
+
+test "a duplicate tells of its original, and stays a copy whatever its sender has learned" {
+  samples = samples_after([
+    "payer sends pay to hub",
+    "payer sends pay to hub, dropped",
+    "hub sends status to payer",
+    "payer resends pay to hub",
+    "hub resends status to payer",
+    "hub sends status to payer",
+  ])
+  expect samples[2] == "T001-M01\n" and samples[4] == "T001-M01\n" and samples[5] == "T001-M02\n"
+}
+
+test "a duplicate tells of the message that its original quoted, and of no later one" {
+  samples = samples_after([
+    "payer sends pay to hub",
+    "payer sends pay to hub, dropped",
+    "payer sends ask to hub, dropped",
+    "payer sends pay to hub, dropped",
+    "payer resends ask to hub",
+    "hub sends status to payer",
+  ])
+  expect samples[5] == "T001-M02\n"
+}
+
+test "late news of an older message doesn't displace a newer one" {
+  samples = samples_after([
+    "payer sends pay to hub, dropped",
+    "hub sends pay to payer, dropped",
+    "payer resends pay to hub",
+    "hub sends status to payer, dropped",
+    "payer sends ask to hub",
+    "hub sends status to payer",
+  ])
+  expect samples[3] == "T001-M02\n" and samples[4] == "T001-M01\n" and samples[5] == "T001-M02\n"
+}
