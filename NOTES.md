@@ -10,11 +10,6 @@
 - **What is "short"?** Here each test is as short as it can be, even if fewer and longer tests would
   take fewer steps in all. A short test is easier to rerun, and its failure is easier to place.
   It also means that there may be no test of just the plain, successful payment, as in the example.
-- **May a side quote a message that it dropped?** Today it may. If one transfer arrives and a second
-  is dropped, the reply's `${id of transfer}` is the second's, though the script said not to answer
-  that one. That's right if an enquiry has since named it, and otherwise a bank that answers the
-  first won't match the sample. The alternative is to pass over what the quoting side dropped, and
-  to refuse a description that leaves nothing else, which rules out "no such payment" replies.
 - **Is a repeated transition a mistake?** Today each line is a transition, so two that are the same
   give a bank the same test twice. The alternative is to merge or refuse them, but two lines with
   different `needs` are the only way to say that either feature will do.
@@ -31,14 +26,16 @@
    same step, and no script waits for a message that nobody sends.
 5. Nobody's time is wasted. Each test is a shortest walk through one of its transitions, and covers
    a transition that no other test with the same players does.
-6. A duplicate is an exact copy of a message sent earlier in the test. No other two share an id.
+6. A duplicate is an exact copy of a message sent earlier in the test, whatever its sender has
+   learned since. No other two share an id.
 7. The output folder is one whole run's work, and no file of the user's is ever replaced.
+8. A new message never quotes one that its sender doesn't know of, when there's one that it does know
+   of to quote.
 
 ## Other rules
 - Transitions that are left out don't change the exit code, and nor does a bank that gets no tests.
 - A description is refused if a payment could reach a `resends`, or a sample's `${id of MESSAGE}`,
   before any such message was sent. A dropped message counts as sent.
-- `${id of MESSAGE}` passes over duplicates, and gives the id of the latest new message.
 - Only a description's first mistake is reported.
 - A comment or a blank line doesn't end a bank, a message or a transition. So if one of those is
   commented out and its details aren't, they go to the one above, if that's of the same kind.

@@ -1,7 +1,7 @@
 // Generates descriptions, and judges the written files by the spec's rules. It reads only their
 // text, as a bank would, and cases.tests works out what to expect without the program's help.
 import csv
-import ./cases { Bank, Case, Cast, Event, Seat, Side }
+import ./cases { Bank, Case, Cast, Event, Exchange, Message, Move, Seat, Side }
 import ./parse { parse }
 
 type Files = Map<Text, Text>
@@ -113,9 +113,8 @@ fn order_for(side: Side, event: Event) -> Text {
   }
 }
 
-// Rules 4 and 6. `ids` has those of the run's messages so far.
-fn expect_matching(case: Case, test: Written, edit ids: Set<Text>) {
-  moves = case.moves()
+// Rules 4, 6 and 8. `ids` has those of the run's messages so far.
+fn expect_matching(moves: [Move], test: Written, edit ids: Set<Text>) {
   events = test.walk.map(index => moves[index].event)
   for at, event in events {
     for side in Side.all {
@@ -158,10 +157,28 @@ fn sample_for(test: Written, before: [Event], event: Event, id: Str) -> Text {
 
   var sample = "{id} in {test.name}-PAY from {from} to {to} via {test.party(:hub)}\n"
   for quoted in event.message.quoted() {
-    sample += "about {test.latest(before, earlier => event.can_quote(quoted, earlier)).id}\n"
+    sample += "about {test.id_to_quote(before, event, quoted)}\n"
   }
 
   sample
+}
+
+// The latest id that the sender has seen in its own script, or else the latest.
+fn Written.id_to_quote(self, before: [Event], event: Event, quoted: Message) -> Text {
+  var ids = List<Text>()
+  for at, earlier in before {
+    if event.can_quote(quoted, earlier) { ids.push(@scripts[Int(earlier.actor)][at].id) }
+  }
+
+  script = @scripts[Int(event.actor)][..before.size]
+  ids.last_where(id => script.any(step => step.tells_of(id)))
+    else ids.last()
+    else panic("a reply comes before the message that it quotes")
+}
+
+fn Step.tells_of(self, id: Str) -> Bool {
+  (@order.starts_with("SEND") and @id == id)
+    or (@order.starts_with("RECEIVE") and (@id == id or @sample.contains("about {id}\n")))
 }
 
 // The lines around a script's steps. `suite` has all the tests with the same players.
@@ -216,8 +233,16 @@ test "the written files keep the spec's rules" (drawn: Case) {
   }
 
   var ids = Set<Text>()
-  for test in tests { expect_matching(case, test, edit ids) }
+  for test in tests { expect_matching(case.moves(), test, edit ids) }
   expect_no_stray_samples(files, tests)
+}
+
+// A Case's walks are seldom long enough for a side to miss a message, and hear of it later.
+test "a reply quotes the latest message that its sender knows of" (drawn: List<Exchange>) {
+  moves = cases.conversation(drawn)
+  [test] = read_tests(files_for(cases.describe_conversation(moves))) else panic("there's one walk")
+  var ids = Set<Text>()
+  expect_matching(moves, test, edit ids)
 }
 
 // The reports are compared a row at a time, with a | between cells.

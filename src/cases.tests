@@ -135,7 +135,6 @@ fn Case.sides_of(self, bank: Bank) -> List<Side> {
   Side.all.filter(side => @seatings().any(cast => cast.has(Seat { bank, side })))
 }
 
-// Every side is told to check each transition's position, so a script shows which ones it takes.
 pub fn Case.description(self) -> Text {
   var lines: List<Text> = ["sides payer, hub, payee", "features recall, retry"]
   for bank in Bank.all {
@@ -157,6 +156,12 @@ pub fn Case.description(self) -> Text {
     if state != @start() and not @finishes().has(state) { lines.push("states {state}") }
   }
 
+  (lines + payment_lines(@moves())).join("\n")
+}
+
+// Every side is told to check each transition's position, so a script shows which ones it takes.
+fn payment_lines(moves: [Move]) -> List<Text> {
+  var lines = List<Text>()
   for message in Message.all {
     lines.push("message {message.name}")
     if message == :pay { continue }
@@ -164,13 +169,13 @@ pub fn Case.description(self) -> Text {
     for quoted in message.quoted() { lines.push("| about $\{id of {quoted.name}}") }
   }
 
-  for index, move in @moves() {
+  for index, move in moves {
     lines.push(move.wording())
     for side in Side.all { lines.push("check {side.name}: move {index}") }
     for need in move.needs { lines.push("needs {need.wording()}") }
   }
 
-  lines.join("\n")
+  lines
 }
 
 // The line of the description that each move is on.
@@ -277,4 +282,41 @@ pub fn Case.mended(self) -> Case {
   }
 
   case
+}
+
+// A message between the payer and the hub.
+pub data Exchange { message: Message, is_from_hub: Bool, is_duplicate: Bool, is_dropped: Bool }
+
+fn Exchange.event(self) -> Event {
+  kind: Kind = if @is_duplicate {
+    if @is_dropped { :resends_dropped } else { :resends }
+  } else {
+    if @is_dropped { :sends_dropped } else { :sends }
+  }
+
+  actor: Side = if @is_from_hub { :hub } else { :payer }
+  Event { kind, actor, message: @message, is_backward: @is_from_hub }
+}
+
+// A chain of moves from s0. It leaves out each exchange that has nothing to repeat or quote.
+pub fn conversation(exchanges: [Exchange]) -> List<Move> {
+  var events: List<Event> = [Event { kind: :sends_dropped, actor: :payer }]
+  for event in exchanges.map(exchange => exchange.event()) {
+    can_happen = if event.is_duplicate() {
+      events.any(earlier => event.repeats(earlier))
+    } else {
+      event.message.quoted().all(quoted => events.any(earlier => event.can_quote(quoted, earlier)))
+    }
+
+    if can_happen { events.push(event) }
+  }
+
+  List.filled_by(events.size, at => Move { from: "s{at}", to: "s{at + 1}", event: events[at] })
+}
+
+pub fn describe_conversation(moves: [Move]) -> Text {
+  var lines: List<Text> = ["sides payer, hub, payee", "bank ash plays hub", "start s0"]
+  for at in 1..moves.size { lines.push("states s{at}") }
+  lines.push("finish s{moves.size}")
+  (lines + payment_lines(moves)).join("\n")
 }
