@@ -15,6 +15,11 @@ pub fn quoted_by(send: Send, message: Str) -> Reference {
   Reference { message, from: send.from, to: send.to, is_either_way: true }
 }
 
+// The same, for a reply from the side that `send` goes to.
+fn quoted_back(send: Send, message: Str) -> Reference {
+  Reference { message, from: send.to, to: send.from, is_either_way: true }
+}
+
 // A dropped message counts, since its sender doesn't know that, and may repeat it or ask about it.
 fn Reference.matches(self, event: Event) -> Bool {
   claim result == @is_met_by(event)
@@ -27,13 +32,19 @@ fn Reference.matches(self, event: Event) -> Bool {
     and (is_same_way or (@is_either_way and is_other_way))
 }
 
+// A message whose id is in a sample, by its kind and the position of its original.
+pub data Mention { message: Text, at: Size }
+
 // The steps of a test so far. It finds an earlier message without going back through them.
 pub type History {
   pub readonly steps: ProofOnly<List<Transition>> = proof_only([]),
-  size: Size = 0,
+  // For each step, the message that it sends and those that its sample quotes.
+  pub readonly mentions: List<List<Mention>> = [],
   positions: Map<Reference, Size> = Map(),
+  // For each quote, the latest such message that the quoting side knows of.
+  known: Map<Reference, Size> = Map(),
 }
-  claim @size == @steps.size
+  claim @mentions.size == @steps.size
   claim every reference: Reference {
     match @positions.get(reference) {
       some(at) => reference.is_last_met_at(@steps, at)
@@ -47,18 +58,60 @@ pub fn History.new() -> History {
   History {}
 }
 
-pub fn History.add(edit self, step: Transition) {
-  claim @steps == old @steps + [step]
-
-  if step.event is :send(send) and not send.is_duplicate {
-    quoted = quoted_by(send, send.message)
-    @positions[repeated_by(send)] = @size
-    @positions[quoted] = @size
-    @positions[Reference { ..quoted, from: send.to, to: send.from }] = @size
+pub fn History.add(edit self, scheme: Scheme, step: Transition) {
+  proved require every reference: Reference {
+    if makes(scheme, step.event, reference) {
+      @steps.any(earlier => reference.is_met_by(earlier.event))
+    }
   }
 
-  @size += 1
+  claim @steps == old @steps + [step]
+
+  at = @mentions.size
+  mentioned = @mentioned_by(scheme, step.event)
+  if step.event is :send(send) {
+    if not send.is_duplicate {
+      quoted = quoted_by(send, send.message)
+      @positions[repeated_by(send)] = at
+      @positions[quoted] = at
+      @positions[quoted_back(send, send.message)] = at
+      @known[quoted] = at
+    }
+
+    if not send.is_dropped { learn(edit @known, send, mentioned) }
+  }
+
+  @mentions.push(mentioned)
   @steps = proof_only(@steps + [step])
+}
+
+// The messages whose ids are in the sample, if this event comes next.
+fn History.mentioned_by(self, scheme: Scheme, event: Event) -> List<Mention> {
+  proved require every reference: Reference {
+    if makes(scheme, event, reference) { @steps.any(earlier => reference.is_met_by(earlier.event)) }
+  }
+
+  :send(send) = event else return []
+  if send.is_duplicate { return @mentions[@latest(repeated_by(send))] }
+  quotes =
+    made_by(scheme, send).map(quote => Mention { message: quote.message, at: @to_quote(quote) })
+  quotes + [Mention { message: send.message, at: @mentions.size }]
+}
+
+// The receiver now knows of these messages. It may know of later ones already.
+fn learn(edit known: Map<Reference, Size>, received: Send, mentioned: [Mention]) {
+  for mention in mentioned {
+    edit latest = known.get_or_insert(quoted_back(received, mention.message), mention.at)
+    latest = max(latest, mention.at)
+  }
+}
+
+// The position of the latest such message that the quoting side knows of. If it knows of none, it's
+// the latest of all, so that the side can reply "no such payment".
+pub fn History.to_quote(self, quote: Reference) -> Size {
+  proved require @steps.any(step => quote.is_met_by(step.event))
+
+  @known.get(quote) else @latest(quote)
 }
 
 // The position of the latest step that sends the message.

@@ -28,7 +28,7 @@ pub fn for_test(scheme: Scheme, test: Test) -> List<Sample?> {
     }
 
     samples.push(next)
-    history.add(step)
+    history.add(scheme, step)
   }
 
   samples
@@ -51,7 +51,7 @@ fn sample(scheme: Scheme, test: Test, history: History, at: Size, send: Send) ->
     .map(piece => match piece {
       :text(text) => text
       :id => id
-      :id_of(message) => message_id(test, history.latest(references.quoted_by(send, message)))
+      :id_of(message) => message_id(test, history.to_quote(references.quoted_by(send, message)))
       :payment => payment_id(test)
       :from => party(test, send.from)
       :to => party(test, send.to)
