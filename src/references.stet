@@ -51,6 +51,17 @@ pub type History {
       none => every step in @steps { not reference.is_met_by(step.event) }
     }
   }
+  claim every at, mentioned in @mentions {
+    every mention in mentioned { is_between_same_sides(@steps, @steps[at].event, mention) }
+  }
+  claim every quote: Reference {
+    if quote.is_either_way {
+      match @known.get(quote) {
+        some(at) => quote.is_last_known_at(@steps, @mentions, at)
+        none => every at in 0..@steps.size { not quote.is_known_at(@steps, @mentions, at) }
+      }
+    }
+  }
 
 pub fn History.new() -> History {
   claim result.steps.size == 0
@@ -66,9 +77,12 @@ pub fn History.add(edit self, scheme: Scheme, step: Transition) {
   }
 
   claim @steps == old @steps + [step]
+  claim @mentions == old @mentions + [(old self).mentioned_by(scheme, step.event)]
 
   at = @mentions.size
   mentioned = @mentioned_by(scheme, step.event)
+  prove every mention in mentioned { is_between_same_sides(@steps + [step], step.event, mention) }
+  proof step_teaches(@steps, @mentions, step, mentioned)
   if step.event is :send(send) {
     if not send.is_duplicate {
       quoted = quoted_by(send, send.message)
@@ -91,6 +105,19 @@ fn History.mentioned_by(self, scheme: Scheme, event: Event) -> List<Mention> {
     if makes(scheme, event, reference) { @steps.any(earlier => reference.is_met_by(earlier.event)) }
   }
 
+  // A duplicate has the ids that its original had. A new message has its own, and those it quotes.
+  claim every mention: Mention {
+    result.has(mention)
+      == (event is :send(send)
+        and if send.is_duplicate {
+          @mentions[@latest(repeated_by(send))].has(mention)
+        } else {
+          quote = quoted_by(send, mention.message)
+          (mention.message == send.message and mention.at == @steps.size)
+            or (makes(scheme, event, quote) and mention.at == @to_quote(quote))
+        })
+  }
+
   :send(send) = event else return []
   if send.is_duplicate { return @mentions[@latest(repeated_by(send))] }
   quotes =
@@ -100,7 +127,11 @@ fn History.mentioned_by(self, scheme: Scheme, event: Event) -> List<Mention> {
 
 // The receiver now knows of these messages. It may know of later ones already.
 fn learn(edit known: Map<Reference, Size>, received: Send, mentioned: [Mention]) {
-  for mention in mentioned {
+  claim has_learned(old known, known, received, mentioned)
+
+  for done, mention in mentioned {
+    invariant has_learned(old known, known, received, mentioned[..done])
+
     edit latest = known.get_or_insert(quoted_back(received, mention.message), mention.at)
     latest = max(latest, mention.at)
   }
@@ -109,7 +140,13 @@ fn learn(edit known: Map<Reference, Size>, received: Send, mentioned: [Mention])
 // The position of the latest such message that the quoting side knows of. If it knows of none, it's
 // the latest of all, so that the side can reply "no such payment".
 pub fn History.to_quote(self, quote: Reference) -> Size {
-  proved require @steps.any(step => quote.is_met_by(step.event))
+  proved require quote.is_either_way and @steps.any(step => quote.is_met_by(step.event))
+  claim never panics
+  claim if any at in 0..@steps.size { quote.is_known_at(@steps, @mentions, at) } {
+    quote.is_last_known_at(@steps, @mentions, result)
+  } else {
+    quote.is_last_met_at(@steps, result)
+  }
 
   @known.get(quote) else @latest(quote)
 }
@@ -231,6 +268,93 @@ pub spec fn Reference.is_last_met_at(self, steps: [Transition], at: Int) -> Bool
   0 <= at < steps.size
     and @is_met_by(steps[at].event)
     and every later in at + 1..steps.size { not @is_met_by(steps[later].event) }
+}
+
+// Whether the side sent the message at `at`, or received a sample that has its id.
+pub spec fn knows_of(steps: [Transition], mentions: [List<Mention>], side: Text, at: Int) -> Bool {
+  (0 <= at < steps.size and steps[at].event is :send(send) and send.from == side)
+    or any later in 0..min(steps.size, mentions.size) {
+      steps[later].event is :send(send)
+        and send.to == side
+        and not send.is_dropped
+        and any mention in mentions[later] { mention.at == at }
+    }
+}
+
+// Whether the step at `at` meets the reference, and the side that makes it knows of that message.
+pub spec fn Reference.is_known_at(
+  self,
+  steps: [Transition],
+  mentions: [List<Mention>],
+  at: Int,
+) -> Bool {
+  0 <= at < steps.size and @is_met_by(steps[at].event) and knows_of(steps, mentions, @from, at)
+}
+
+pub spec fn Reference.is_last_known_at(
+  self,
+  steps: [Transition],
+  mentions: [List<Mention>],
+  at: Int,
+) -> Bool {
+  @is_known_at(steps, mentions, at)
+    and every later in at + 1..steps.size { not @is_known_at(steps, mentions, later) }
+}
+
+// One more step tells its sender of that message, and its receiver of those that it mentions.
+proof fn step_teaches(
+  steps: [Transition],
+  mentions: [List<Mention>],
+  step: Transition,
+  mentioned: List<Mention>,
+) {
+  require steps.size == mentions.size
+  require every earlier in mentions {
+    every mention in earlier { mention.at < steps.size }
+  }
+
+  require every mention in mentioned { is_between_same_sides(steps + [step], step.event, mention) }
+  claim every quote: Reference, at: Int {
+    if quote.is_either_way {
+      quote.is_known_at(steps + [step], mentions + [mentioned], at)
+        == (quote.is_known_at(steps, mentions, at)
+          or (step.event is :send(send)
+            and ((not send.is_duplicate
+                and quote == quoted_by(send, send.message)
+                and at == steps.size)
+              or (not send.is_dropped
+                and quote == quoted_back(send, quote.message)
+                and any mention in mentioned {
+                  mention.message == quote.message and mention.at == at
+                }))))
+    }
+  }
+}
+
+// Whether the mention is of a new message between the same two sides as the event.
+spec fn is_between_same_sides(steps: [Transition], event: Event, mention: Mention) -> Bool {
+  event is :send(send)
+    and mention.at < steps.size
+    and quoted_by(send, mention.message).is_met_by(steps[mention.at].event)
+}
+
+// Whether each of the receiver's entries has risen to the latest mention, and no other has changed.
+spec fn has_learned(
+  before: Map<Reference, Size>,
+  after: Map<Reference, Size>,
+  received: Send,
+  mentioned: [Mention],
+) -> Bool {
+  (every mention in mentioned {
+    after.get(quoted_back(received, mention.message)) is some(at) and mention.at <= at
+  })
+    and every quote: Reference {
+      after.get(quote) == before.get(quote)
+        or (after.get(quote) is some(at)
+          and (before.get(quote) else 0) <= at
+          and quote == quoted_back(received, quote.message)
+          and mentioned.has(Mention { message: quote.message, at }))
+    }
 }
 
 // Whether every way from the start to the transition at `index` sends the message first.
