@@ -257,3 +257,75 @@ test "a reply answers a dropped transfer if an enquiry about it arrived" with sc
     expect read_file("o/banks/Alder/messages/T001-M04-status.txt") == "about {about}\n"
   })
 }
+
+const recalls = """
+  title Recall
+  sides sender, switch
+  features recall
+  bank Alder plays sender
+  bank Birch plays sender
+    supports recall
+  start new
+  finish settled, returned
+  message transfer
+  message recall
+  new -> settled: sender sends transfer to switch
+  settled -> returned: sender sends recall to switch
+
+    needs recall
+  """
+
+test "a commented-out line doesn't pass its details to the one above" with scenarios {
+  (commented, stderr) = each(
+    (
+      "bank Birch",
+      "paycert: in:6: `supports` belongs below a bank, but the comment on line 5 ended what's "
+        + "above it, so comment out this line too, or indent the comment further\n",
+    ),
+    (
+      "settled ->",
+      "paycert: in:14: `needs` belongs below a transition, but the comment on line 12 ended what's "
+        + "above it, so comment out this line too, or indent the comment further\n",
+    ),
+  )
+  with_tool(() => {
+    write_file("in", recalls.replace(commented, "# {commented}"))
+    expect run_command("in") == CommandResult { exit_code: 1, stderr }
+  })
+}
+
+test "an indented comment and a blank line end nothing" with scenarios {
+  with_tool(() => {
+    write_file(
+      "in",
+      """
+        title Recall
+        sides sender, switch
+        features recall
+        bank Alder plays sender
+          # Since its spring release.
+
+          supports recall
+        # The payment
+        start new
+        finish settled, returned
+        message transfer
+        message recall
+        new -> settled: sender sends transfer to switch
+        settled -> returned: sender sends recall to switch
+          # check sender: the payer is credited
+          needs recall
+        """,
+    )
+    expect run_command("in --out o") == CommandResult {
+      stdout: """
+        Recall
+        1 test, covering 2 of 2 transitions
+
+          Banks            Tests  Transitions
+          Alder as sender  1      2
+
+        """,
+    }
+  })
+}

@@ -40,7 +40,7 @@ test "checks belong to the transition above" {
   scheme = parse_with("""
     new -> sent: payer sends pay to hub
     sent -> paid: hub does nothing
-      # A comment doesn't end a transition.
+      # An indented comment doesn't end a transition.
       check payer: one debit, no more
       check hub: a credit
     """)
@@ -61,6 +61,29 @@ test "a line of detail can't reach back past another declaration" {
   between = each("title T", "sides payee", "features refund", "states late", "finish lost")
   mistake = mistake_with("{subject}\n{between}\n{detail}")
   expect mistake.starts_with("10: ") and mistake.contains(" belongs below a ")
+}
+
+test "a comment ends what's above it, unless it's indented further" {
+  (subject, detail) = each(
+    ("bank Elm plays hub", "supports recall"),
+    ("new -> paid: hub does x", "needs recall"),
+    ("new -> paid: hub does x", "check hub: y"),
+    ("message ok", "| text"),
+  )
+  outer = each("", " ", "\t", " \t")
+  inner = each("", " ", "\t", "  ", "\t\t\t")
+
+  // Neither the detail above the comment nor a later, deeper comment makes any difference.
+  mistake = mistake_with("{outer}{subject}\n    {detail}\n{inner}# x\n\n      # y\n    {detail}")
+  if inner.size > outer.size {
+    expect mistake == "no mistake"
+  } else {
+    expect mistake.starts_with("13: ") and mistake.contains("the comment on line 10 ")
+  }
+}
+
+test "a comment isn't blamed if it ended nothing" {
+  expect mistake_with("states late\n# x\nneeds recall") == "10: `needs` belongs below a transition"
 }
 
 test "a byte-order mark, CR LF and tabs are accepted" {
