@@ -242,3 +242,53 @@ test "a description is refused just if a payment can reach a reference too early
 
   expect early.is_empty()
 }
+
+table Declared | heading: Str                 | details: List<Text> {
+  bank         | "bank NAME plays hub"        | ["supports recall", "supports retry"]
+  message      | "message NAME"               | ["| NAME", "|"]
+  transition   | "new -> paid: hub does NAME" | ["needs recall", "check hub: NAME"]
+}
+
+table Indent | text: Str {
+  flush      | ""
+  space      | " "
+  tab        | "\t"
+  deep       | "    "
+}
+
+type DetailCount = Int where 0 <= it <= 2
+
+// A bank, a message or a transition, with its details.
+data Block { declared: Declared, detail_count: DetailCount, detail_indent: Indent }
+
+fn Block.lines(self, name: Str, indent: Indent) -> List<Text> {
+  details = @declared.details[..@detail_count].map(detail => "{@detail_indent.text}{detail}")
+  lines: List<Text> = ["{indent.text}{@declared.heading}", ""]
+  (lines + details).map(line => line.replace("NAME", name))
+}
+
+test "commenting out a bank, a message or a transition changes no other" (
+  above: List<Block>,
+  unwanted: Block,
+  below: List<Block>,
+  indent: Indent,
+) {
+  var before = "", after = ""
+  for at, block in above { before += "{block.lines("a{at}", indent).join("\n")}\n" }
+  for at, block in below { after += "\n{block.lines("b{at}", indent).join("\n")}" }
+
+  // The mark goes at the margin or before the first word, on the first line or on all of them.
+  var lines = unwanted.lines("unwanted", indent)
+  is_at_margin = each(true, false)
+  is_whole = each(true, false)
+  for edit line in lines[..if is_whole { lines.size } else { 1 }] {
+    line.insert(if is_at_margin { 0 } else { line.size - line.trim_start().size }, "# ")
+  }
+
+  scheme = parse_with("{before}{lines.join("\n")}{after}") catch _ {
+    expect not is_whole and unwanted.detail_count > 0
+    return
+  }
+
+  expect scheme == parse_with("{before}{"\n".repeat(lines.size - 1)}{after}")
+}
