@@ -31,14 +31,13 @@
 7. The output folder is one whole run's work, and no file of the user's is ever replaced.
 8. A new message never quotes one that its sender doesn't know of, when there's one that it does know
    of to quote.
+9. Commenting out a bank, a message or a transition never changes another one silently.
 
 ## Other rules
 - Transitions that are left out don't change the exit code, and nor does a bank that gets no tests.
 - A description is refused if a payment could reach a `resends`, or a sample's `${id of MESSAGE}`,
   before any such message was sent. A dropped message counts as sent.
 - Only a description's first mistake is reported.
-- A comment or a blank line doesn't end a bank, a message or a transition. So if one of those is
-  commented out and its details aren't, they go to the one above, if that's of the same kind.
 - The start may be a finish too, if the `start` line comes first.
 - Outside comments, a control character other than a tab is refused, and so is a mark that changes
   the direction of text. A tab is a space in the report's tables.

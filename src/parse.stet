@@ -8,12 +8,13 @@ pub data Mistake { line: Size?, message: Text }
 type Kind = side | feature | bank | state | message
 
 // What the line above declared, which a line of detail such as `check` adds to.
-type Subject = nothing | bank(Text) | message(Text) | transition(Size)
+type Subject = nothing | bank(Text) | message(Text) | transition(Size) | ended(comment_line: Size)
 
 type Parser {
   scheme: Scheme = Scheme {},
   line: Size = 0,
   subject: Subject = :nothing,
+  subject_indent: Size = 0,
   has_title: Bool = false,
   // Each name, found by its lower case. Some become file names, where case may not count.
   names: Map<(Kind, Text), Text> = Map(),
@@ -60,7 +61,9 @@ fn Parser.mistake(self, take message: Text) -> Mistake { Mistake { line: @line, 
 fn Parser.read_line(edit self, whole: Str) {
   // Spaces at the end of a sample's line are part of it, as in a record of fixed width.
   line = if whole.trim_start().starts_with("|") { whole.trim_start() } else { whole.trim() }
-  if line.is_empty() or line.starts_with("#") { return }
+  indent = whole.skip(0, indentation)
+  if line.is_empty() { return }
+  if line.starts_with("#") { return @read_comment(indent) }
   if line.chars.any(c => c != '\t' and c.is_unsafe_to_print()) {
     fail @mistake("the line has a control character")
   }
@@ -68,7 +71,11 @@ fn Parser.read_line(edit self, whole: Str) {
   if line.strip_prefix("|") is some(sample) { return @read_sample(sample.trim_prefix(" ")) }
 
   words = words_of(line)
-  if not is_detail(words) { @subject = :nothing }
+  if not is_detail(words) {
+    @subject = :nothing
+    @subject_indent = indent
+  }
+
   match words {
     [_, "->", ..] => @read_transition(line)
     ["title", _, ..] => {
@@ -106,7 +113,28 @@ fn Parser.read_line(edit self, whole: Str) {
   }
 }
 
-fn is_detail(words: [Str]) -> Bool { words is ["supports" | "needs" | "check", ..] }
+const indentation = ascii_set(" \t")
+
+// The comment may once have been a declaration, whose details mustn't pass to the one above.
+fn Parser.read_comment(edit self, indent: Size) {
+  if @subject is :nothing | :ended(_) { return }
+  if indent <= @subject_indent { @subject = :ended(@line) }
+}
+
+// A transition may begin at a state that has one of these names.
+fn is_detail(words: [Str]) -> Bool {
+  words is ["supports" | "needs" | "check", ..] and words is not [_, "->", ..]
+}
+
+// The mistake of a line of detail that has no subject of the right kind.
+fn Parser.misplaced(self, detail: Str, subject: Str) -> Mistake {
+  rule = "{detail} belongs below a {subject}"
+  :ended(line) = @subject else return @mistake(rule)
+  @mistake(
+    "{rule}, but the comment on line {line} ended what's above it, "
+      + "so comment out this line too, or indent the comment further"
+  )
+}
 
 table expected_form(first_word: Str) -> Str {
   "title"    => "expected `title TEXT`"
@@ -146,7 +174,7 @@ fn Parser.read_supports(edit self, features: [Str]) {
     old @subject == :bank(other) or @scheme.banks.get(other) == (old @scheme).banks.get(other)
   }
 
-  :bank(name) = @subject else fail @mistake("`supports` belongs below a bank")
+  :bank(name) = @subject else fail @misplaced("`supports`", "bank")
   var known = List<Text>()
   for word in features { known.push(@known(:feature, word)) }
   edit bank = @scheme.banks.get(name) else panic("the bank above was declared")
@@ -177,7 +205,7 @@ fn Parser.add_state(edit self, name: Str) {
 }
 
 fn Parser.read_sample(edit self, line: Str) {
-  :message(name) = @subject else fail @mistake("a line of a sample belongs below a message")
+  :message(name) = @subject else fail @misplaced("a line of a sample", "message")
   var pieces = List<Piece>(), rest = line
   while rest.cut_text(`${`) is (text, some(opened)) {
     (blank, some(after)) = opened.cut('}') else fail @mistake("a `$\{` has no `}`")
@@ -270,7 +298,7 @@ fn Parser.read_needs(edit self, features: [Str], side: Text?) {
     old @subject == :transition(other) or transition == (old @scheme).transitions[other]
   }
 
-  :transition(index) = @subject else fail @mistake("`needs` belongs below a transition")
+  :transition(index) = @subject else fail @misplaced("`needs`", "transition")
   for word in features {
     need = Need { feature: @known(:feature, word), side }
     @scheme.transitions[index].needs.push_unique(need)
@@ -278,7 +306,7 @@ fn Parser.read_needs(edit self, features: [Str], side: Text?) {
 }
 
 fn Parser.read_check(edit self, line: Str) {
-  :transition(index) = @subject else fail @mistake("`check` belongs below a transition")
+  :transition(index) = @subject else fail @misplaced("`check`", "transition")
   form = "expected `check SIDE: TEXT`"
   (head, some(text)) = line.cut(':') else fail @mistake(form)
   [_, side] = words_of(head) else fail @mistake(form)

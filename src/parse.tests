@@ -69,16 +69,19 @@ test "a comment ends what's above it, unless it's indented further" {
     ("new -> paid: hub does x", "needs recall"),
     ("new -> paid: hub does x", "check hub: y"),
     ("message ok", "| text"),
+    ("check -> paid: hub does x", "needs recall"),
   )
   outer = each("", " ", "\t", " \t")
   inner = each("", " ", "\t", "  ", "\t\t\t")
 
   // Neither the detail above the comment nor a later, deeper comment makes any difference.
-  mistake = mistake_with("{outer}{subject}\n    {detail}\n{inner}# x\n\n      # y\n    {detail}")
+  mistake = mistake_with(
+    "states check\n{outer}{subject}\n    {detail}\n{inner}# x\n\n      # y\n    {detail}"
+  )
   if inner.size > outer.size {
     expect mistake == "no mistake"
   } else {
-    expect mistake.starts_with("13: ") and mistake.contains("the comment on line 10 ")
+    expect mistake.starts_with("14: ") and mistake.contains("the comment on line 11 ")
   }
 }
 
