@@ -294,6 +294,17 @@ test "a commented-out line doesn't pass its details to the one above" with scena
   })
 }
 
+test "a commented-out bank that's too far in to end the one above is pointed out" with scenarios {
+  with_tool(() => {
+    write_file("in", recalls.replace("bank Birch", " # bank Birch"))
+    outcome = run_command("in")
+    expect outcome.exit_code == 0 and outcome.stdout.contains("covering 2 of 2 transitions")
+    expect outcome.stderr
+      == "paycert: in:6: warning: the comment on line 5 is indented too far to end what's above it, "
+        + "so this line belongs to that. If it shouldn't, comment it out too\n"
+  })
+}
+
 test "an indented comment and a blank line end nothing" with scenarios {
   with_tool(() => {
     write_file(
