@@ -262,11 +262,11 @@ table Indent | text: Str {
 type DetailCount = Int where 0 <= it <= 2
 
 // A bank, a message or a transition, with its details.
-data Block { declared: Declared, detail_count: DetailCount, detail_indent: Indent }
+data Block { declared: Declared, indent: Indent, detail_count: DetailCount, detail_indent: Indent }
 
-fn Block.lines(self, name: Str, indent: Indent) -> List<Text> {
+fn Block.lines(self, name: Str) -> List<Text> {
   details = @declared.details[..@detail_count].map(detail => "{@detail_indent.text}{detail}")
-  lines: List<Text> = ["{indent.text}{@declared.heading}", ""]
+  lines: List<Text> = ["{@indent.text}{@declared.heading}", ""]
   (lines + details).map(line => line.replace("NAME", name))
 }
 
@@ -274,14 +274,13 @@ test "commenting out a bank, a message or a transition changes no other" (
   above: List<Block>,
   unwanted: Block,
   below: List<Block>,
-  indent: Indent,
 ) {
   var before = "", after = ""
-  for at, block in above { before += "{block.lines("a{at}", indent).join("\n")}\n" }
-  for at, block in below { after += "\n{block.lines("b{at}", indent).join("\n")}" }
+  for at, block in above { before += "{block.lines("a{at}").join("\n")}\n" }
+  for at, block in below { after += "\n{block.lines("b{at}").join("\n")}" }
 
   // The mark goes at the margin or before the first word, on the first line or on all of them.
-  var lines = unwanted.lines("unwanted", indent)
+  var lines = unwanted.lines("unwanted")
   is_at_margin = each(true, false)
   is_whole = each(true, false)
   for edit line in lines[..if is_whole { lines.size } else { 1 }] {
