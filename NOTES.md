@@ -16,6 +16,10 @@
 - **Should a bank take a test in which it only waits?** Today it does, and the transitions there
   count as covered, even if no bank could play the sides that act. The alternative is to count only
   the steps in which the bank acts or checks, and to list the rest as left out.
+- **Should an indented, commented-out declaration end the one above?** A comment that's indented
+  further ends nothing, so the details below `  # bank Birch plays sender` go to an unindented bank
+  above it. Today that's accepted with a warning, to keep rule 9. The alternative is to refuse it,
+  which would refuse a note that only reads like a declaration too.
 
 ## Rules that must always hold
 1. Every test can really happen: it begins at the start, follows transitions and ends at a finish.

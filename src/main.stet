@@ -51,6 +51,10 @@ fn main() -> u8 {
     return report_error(1, "{options.file.text()}{place}: {mistake.message}")
   }
 
+  for warning in scheme.warnings {
+    _ = report_error(0, "{options.file.text()}:{warning.line}: warning: {warning.message}")
+  }
+
   suites = plan.plan(scheme)
   printed = if options.out is some(folder) {
     save_bundle(folder.path(), scheme, suites) catch e {

@@ -1,6 +1,8 @@
 // Reads a description, a line at a time. README.md gives the format.
 import ./references { Reference, Unmet }
-import ./scheme { Bank, Check, Event, Lineup, Message, Need, Piece, Scheme, Seat, Send, Transition }
+import ./scheme {
+  Bank, Check, Event, Lineup, Message, Need, Piece, Scheme, Seat, Send, Transition, Warning,
+}
 
 // What's wrong with a description, and on which line if it's on one.
 pub data Mistake { line: Size?, message: Text }
@@ -15,6 +17,8 @@ type Parser {
   line: Size = 0,
   subject: Subject = :nothing,
   subject_indent: Size = 0,
+  // The line of a commented-out declaration that was indented too far to end the subject.
+  hidden_declaration: Size? = none,
   has_title: Bool = false,
   // Each name, found by its lower case. Some become file names, where case may not count.
   names: Map<(Kind, Text), Text> = Map(),
@@ -63,17 +67,23 @@ fn Parser.read_line(edit self, whole: Str) {
   line = if whole.trim_start().starts_with("|") { whole.trim_start() } else { whole.trim() }
   indent = whole.skip(0, indentation)
   if line.is_empty() { return }
-  if line.starts_with("#") { return @read_comment(indent) }
+  if line.starts_with("#") { return @read_comment(line, indent) }
   if line.chars.any(c => c != '\t' and c.is_unsafe_to_print()) {
     fail @mistake("the line has a control character")
   }
 
-  if line.strip_prefix("|") is some(sample) { return @read_sample(sample.trim_prefix(" ")) }
+  if line.strip_prefix("|") is some(sample) {
+    @warn_if_in_doubt()
+    return @read_sample(sample.trim_prefix(" "))
+  }
 
   words = words_of(line)
-  if not is_detail(words) {
+  if is_detail(words) {
+    @warn_if_in_doubt()
+  } else {
     @subject = :nothing
     @subject_indent = indent
+    @hidden_declaration = none
   }
 
   match words {
@@ -116,9 +126,27 @@ fn Parser.read_line(edit self, whole: Str) {
 const indentation = ascii_set(" \t")
 
 // The comment may once have been a declaration, whose details mustn't pass to the one above.
-fn Parser.read_comment(edit self, indent: Size) {
+fn Parser.read_comment(edit self, comment: Str, indent: Size) {
   if @subject is :nothing | :ended(_) { return }
-  if indent <= @subject_indent { @subject = :ended(@line) }
+  if indent <= @subject_indent {
+    @subject = :ended(@line)
+  } else if looks_like_subject(comment.trim_chars("#")) {
+    @hidden_declaration = @line
+  }
+}
+
+fn looks_like_subject(text: Str) -> Bool {
+  words = words_of(text)
+  words is ["bank", _, "plays", _, ..] | ["message", _]
+    or (words is [_, "->", ..] and text.has(':'))
+}
+
+// This line of detail goes to the subject, though it may have been written for another.
+fn Parser.warn_if_in_doubt(edit self) {
+  comment_line = @hidden_declaration.take() else return
+  message = "the comment on line {comment_line} is indented too far to end what's above it, "
+    + "so this line belongs to that. If it shouldn't, comment it out too"
+  @scheme.warnings.push(Warning { line: @line, message })
 }
 
 // A transition may begin at a state that has one of these names.

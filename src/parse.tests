@@ -270,7 +270,7 @@ fn Block.lines(self, name: Str) -> List<Text> {
   (lines + details).map(line => line.replace("NAME", name))
 }
 
-test "commenting out a bank, a message or a transition changes no other" (
+test "commenting out a bank, a message or a transition changes no other silently" (
   above: List<Block>,
   unwanted: Block,
   below: List<Block>,
@@ -287,10 +287,18 @@ test "commenting out a bank, a message or a transition changes no other" (
     line.insert(if is_at_margin { 0 } else { line.size - line.trim_start().size }, "# ")
   }
 
+  has_stray_details = not is_whole and unwanted.detail_count > 0
   scheme = parse_with("{before}{lines.join("\n")}{after}") catch _ {
-    expect not is_whole and unwanted.detail_count > 0
+    expect has_stray_details
     return
   }
 
-  expect scheme == parse_with("{before}{"\n".repeat(lines.size - 1)}{after}")
+  if has_stray_details {
+    // The comment was indented further than the line above, so the first detail is warned of.
+    expect not is_at_margin and unwanted.indent.text.size > (above.last()?.indent.text.size else 0)
+    first_detail = "{declarations}\n{before}".count("\n") + 3
+    expect scheme.warnings.map(warning => warning.line) == [first_detail]
+  } else {
+    expect scheme == parse_with("{before}{"\n".repeat(lines.size - 1)}{after}")
+  }
 }

@@ -11,7 +11,11 @@ pub data Scheme {
   finishes: Set<Text> = Set(),
   messages: Map<Text, Message> = Map(),
   transitions: List<Transition> = [],
+  warnings: List<Warning> = [],
 }
+
+// A line that was accepted, but may not mean what the engineer thinks.
+pub data Warning { line: Size, message: Text }
 
 pub data Bank { sides: List<Text>, features: Set<Text> = Set() }
 
