@@ -340,3 +340,29 @@ test "an indented comment and a blank line end nothing" with scenarios {
     }
   })
 }
+
+const mt103 = """
+  title MT103
+  sides sender, switch
+  bank Alder plays sender
+  start new
+  finish settled
+  message transfer
+    | \{1:F01BANKBEBBAXXX0000000000}\{2:I103BANKDEFFXXXXN}\{4:
+    | :20:$\{id}
+    | -}
+  new -> settled: sender sends transfer to switch
+  """
+
+test "a SWIFT MT sample is saved as text" with scenarios {
+  with_tool(() => {
+    write_file("in", mt103)
+    expect run_command("in --out o").exit_code == 0
+    for (folder, side) in [("o/banks/Alder", "sender"), ("o/simulator", "switch")] {
+      expect read_file("{folder}/messages/T001-M01-transfer.txt")
+        == "\{1:F01BANKBEBBAXXX0000000000}\{2:I103BANKDEFFXXXXN}\{4:\n:20:T001-M01\n-}\n"
+      expect read_file("{folder}/T001-{side}.txt") is some(script)
+        and script.contains("as in messages/T001-M01-transfer.txt\n")
+    }
+  })
+}
