@@ -90,6 +90,32 @@ test "a sample is just what was described, with its blanks filled in" (
 
 expect extension("0200 F23A") == "txt"
 
+table Token   | text: Str {
+  open_brace  | "\{"
+  close_brace | "}"
+  quote       | "\""
+  angle       | "<"
+  bracket     | "["
+  digit       | "1"
+  letter      | "S"
+  space       | " "
+  tab         | "\t"
+  line_break  | "\n"
+}
+
+test "a sample's extension goes by how it begins, white space aside" (drawn: List<Token>) {
+  tokens = each<List<Token>>([], [:open_brace]) + drawn
+  wanted = match tokens.filter(token => token is not :space | :tab | :line_break) {
+    [:angle, ..] => "xml"
+    [:open_brace, :quote | :close_brace, ..] => "json"
+    else => "txt"
+  }
+
+  sample = tokens.map(token => token.text).join("").replace("\n", "\n| ")
+  expect samples_of("message pay\n| {sample}\nnew -> paid: payer sends pay to hub")[0]?.path
+    == "messages/T001-M01-pay.{wanted}"
+}
+
 test "a duplicate repeats the latest original that went the same way" {
   samples = samples_of("""
     message pay
