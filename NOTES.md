@@ -52,8 +52,8 @@
   pairings. The same description always gives the same files, but an edit may renumber the tests.
 - A bank's tests cover the transitions between other sides too. Its script says to wait at those.
 - A transition that a longer test takes on its way gets no test of its own.
-- A sample is saved as .xml if it starts with `<`, as .json if with `{`, and otherwise as .txt.
-  It isn't checked against any schema.
+- White space aside, a sample is saved as .xml if it starts with `<`, as .json if with `{"` or `{}`,
+  and otherwise as .txt. It isn't checked against any schema.
 - The folder that holds the output folder has to exist, and the output folder can't be a link or be
   named as `.`. An empty one is replaced by a new one, without its group or access list.
 - A run that's killed or interrupted leaves `.partial-tree-of-NAME` beside the output folder, until

@@ -83,12 +83,12 @@ fn plain_template(message: Str) -> List<Piece> {
   ]
 }
 
+// A brace alone doesn't make JSON, since a SWIFT MT message begins with one too.
 fn extension(contents: Str) -> Str {
-  match contents.trim_start().get(0) {
-    some('<') => "xml"
-    some('{') => "json"
-    else => "txt"
-  }
+  start = contents.trim_start()
+  if start.starts_with("<") { return "xml" }
+  inside = start.strip_prefix("\{") else return "txt"
+  if inside.trim_start().get(0) is some('"' | '}') { "json" } else { "txt" }
 }
 
 // A new message has its own step's id, and a duplicate copies the latest that went the same way.
