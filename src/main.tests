@@ -366,3 +366,14 @@ test "a SWIFT MT sample is saved as text" with scenarios {
     }
   })
 }
+
+test "a bank can't be named like a simulator" with scenarios {
+  with_tool(() => {
+    write_file("in", mt103.replace("Alder", "Sim-switch"))
+    expect run_command("in") == CommandResult {
+      exit_code: 1,
+      stderr: "paycert: in:3: a bank's name can't begin with `SIM-`, "
+        + "since that stands for the simulator in samples\n",
+    }
+  })
+}
