@@ -116,6 +116,37 @@ test "a sample's extension goes by how it begins, white space aside" (drawn: Lis
     == "messages/T001-M01-pay.{wanted}"
 }
 
+type NamePart = sim | dash | hub | dot
+
+// It takes the simulator's name from a sample, so it follows any change to how that's made.
+test "a bank's name is refused just if it begins as a simulator's does" (
+  drawn: List<NamePart>,
+  is_upper: [Bool; 4],
+) {
+  samples = samples_of("message pay\n| $\{to}\nnew -> paid: payer sends pay to hub")
+  prefix = (samples[0]?.contents else "").trim_suffix("hub\n").lower_ascii()
+  name = each(prefix, "sim", "a")
+    + drawn
+      .map(part => match part {
+        :dash => "-"
+        :dot => "."
+        else => part.name
+      })
+      .join("")
+
+  var spelled = ""
+  for at, letter in name.char_list() {
+    spelled += if is_upper[at % 4] { "{letter}".upper_ascii() } else { "{letter}" }
+  }
+
+  _ = parse("{declarations}\nbank {spelled} plays hub") catch mistake {
+    expect name.starts_with(prefix) and mistake.line == 6 and mistake.message.contains("simulator")
+    return
+  }
+
+  expect not name.starts_with(prefix)
+}
+
 test "a duplicate repeats the latest original that went the same way" {
   samples = samples_of("""
     message pay
