@@ -2,6 +2,7 @@
 import ./references { Reference, Unmet }
 import ./scheme {
   Bank, Check, Event, Lineup, Message, Need, Piece, Scheme, Seat, Send, Transition, Warning,
+  simulator_prefix,
 }
 
 // What's wrong with a description, and on which line if it's on one.
@@ -179,6 +180,13 @@ table expected_form(first_word: Str) -> Str {
 }
 
 fn Parser.read_bank(edit self, name: Str, played: [Str]) {
+  if name.lower_ascii().starts_with(simulator_prefix.lower_ascii()) {
+    fail @mistake(
+      "a bank's name can't begin with `{simulator_prefix}`, "
+        + "since that stands for the simulator in samples"
+    )
+  }
+
   @declare(:bank, name)
   var sides = List<Text>()
   for side in played { sides.push_unique(@known(:side, side)) }

@@ -1,7 +1,7 @@
 // Gives each message of a test an id, and fills in a sample of it.
 import ./plan { Test }
 import ./references { History }
-import ./scheme { Event, Piece, Scheme, Send }
+import ./scheme { Event, Piece, Scheme, Send, simulator_prefix }
 
 // `path` is relative to the folder of the script that names it.
 pub data Sample { id: Text, path: Text, contents: Text }
@@ -63,7 +63,7 @@ fn sample(scheme: Scheme, test: Test, history: History, at: Size, send: Send) ->
 }
 
 fn party(test: Test, side: Str) -> Text {
-  if test.bank(side) is some(bank) { bank } else { "SIM-{side}" }
+  if test.bank(side) is some(bank) { bank } else { "{simulator_prefix}{side}" }
 }
 
 // For a message whose description has no sample.

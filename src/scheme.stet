@@ -24,6 +24,9 @@ pub type Lineup = List<Seat>
 
 pub data Seat { side: Text, bank: Text }
 
+// In a sample, the simulator is named by this and its side. No bank's name begins with it.
+pub const simulator_prefix = "SIM-"
+
 // The template is empty if the description gives no sample.
 pub data Message { template: List<Piece> = [] }
 
