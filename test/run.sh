@@ -38,6 +38,16 @@ expect_exit 3 "$PROGRAM" "$example" --out scripts
 expect_exit 0 "$PROGRAM" "$example" --out again
 diff -r scripts again
 
+# Neither the current folder nor a link will do, even if it's empty.
+mkdir empty
+ln -s empty link
+expect_exit 3 "$PROGRAM" "$example" --out link
+expect_text err "can't write link: a link can't be used, so name a new folder"
+expect_exit 3 sh -c 'cd empty && "$0" "$1" --out .' "$PROGRAM" "$example"
+expect_text err "can't write .: the current folder can't be used, so name a new folder"
+test -L link
+rmdir empty
+
 echo 'start' > bad
 expect_exit 1 "$PROGRAM" bad
 expect_text err 'bad:1: expected `start NAME`'
