@@ -1,5 +1,7 @@
 // These tests run the real main on a simulated machine.
 import csv
+import file_details
+import io
 import server/scenarios {
   CommandResult, check_all_or_nothing, check_concurrent, read_file, run_command, start_command,
   write_file,
@@ -131,6 +133,37 @@ test "a folder that has files is left alone" with scenarios {
 
     expect run_command("in --out in").exit_code == 3
     expect read_file("o/coverage.txt") == "my notes" and read_file("in") == description
+  })
+}
+
+test "however a folder is spelled, a refusal says why and what to name" with scenarios {
+  full = "it already exists, so name a new or empty folder"
+  link = "a link can't be used, so name a new folder"
+  current = "the current folder can't be used, so name a new folder"
+  unnamed = "the path or the operation is invalid, so name a new folder"
+  (target, why, why_with_dot) = each(
+    (".", current, current),
+    ("..", unnamed, unnamed),
+    ("full", full, unnamed),
+    ("to-empty", link, unnamed),
+    ("to-full", link, unnamed),
+    ("to-nothing", link, unnamed),
+  )
+  ending = each("", "/", "//", "/.")
+  out = "{each("", "./")}{target}{ending}"
+  with_tool(() => {
+    io.make_folders("empty")
+    write_file("full/notes", "mine")
+    file_details.make_symlink("empty", "to-empty")
+    file_details.make_symlink("full", "to-full")
+    file_details.make_symlink("nothing", "to-nothing")
+    before = io.walk(".", _ => true)
+    expect run_command("in --out {out}") == CommandResult {
+      exit_code: 3,
+      stderr: "paycert: can't write {out}: {if ending == "/." { why_with_dot } else { why }}\n",
+    }
+
+    expect io.walk(".", _ => true).size == before.size
   })
 }
 
