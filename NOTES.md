@@ -53,7 +53,8 @@
 - A transition that a longer test takes on its way gets no test of its own.
 - White space aside, a sample is saved as .xml if it starts with `<`, as .json if with `{"` or `{}`,
   and otherwise as .txt. It isn't checked against any schema.
-- The folder that holds the output folder has to exist, and the output folder can't be a link or be
-  named as `.`. An empty one is replaced by a new one, without its group or access list.
+- The folder that holds the output folder has to exist, and the output folder can't be a link or
+  have a path that ends in `.` or `..`. The refusal says to name a new folder. An empty one is
+  replaced by a new one, without its group or access list.
 - A run that's killed or interrupted leaves `.partial-tree-of-NAME` beside the output folder, until
   the next run that writes that folder.

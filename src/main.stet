@@ -2,6 +2,8 @@
 //
 // Reads the description of a payment, and reports or writes the tests that certify each bank.
 import cli
+import error
+import file_details
 import file_trees
 import io
 import system
@@ -38,6 +40,23 @@ fn save_bundle(folder: Path, scheme: Scheme, suites: [Suite]) {
   })
 }
 
+// The new folder is renamed into place, so its path has to end in a name that isn't a link's.
+fn why_not_saved(folder: Path, failure: error.Error) -> Text {
+  if failure.code == "invalid" and folder.name() is none {
+    spelling = folder.display()
+    is_current = spelling.starts_with(".") and spelling.split('/').all(part => part is "." | "")
+    why = if is_current { "the current folder can't be used" } else { "{failure}" }
+    return "{why}, so name a new folder"
+  }
+
+  if failure.code != "exists" { return "{failure}" }
+
+  // If it can't be looked at, all that's known is that it exists.
+  found = file_details.metadata(folder, follow: false) catch _ { none }
+  if found?.kind == :link { return "a link can't be used, so name a new folder" }
+  "{failure}, so name a new or empty folder"
+}
+
 // Prints the message on standard error, with any control characters escaped, and returns the code.
 fn report_error(exit_code: u8, message: Str) -> u8 {
   io.report(exit_code, "paycert: {system.unquoted_line(message)}")
@@ -58,8 +77,7 @@ fn main() -> u8 {
   suites = plan.plan(scheme)
   printed = if options.out is some(folder) {
     save_bundle(folder.path(), scheme, suites) catch e {
-      advice = if e.code == "exists" { ", so name a new or empty folder" } else { "" }
-      return report_error(3, "can't write {folder.text()}: {e}{advice}")
+      return report_error(3, "can't write {folder.text()}: {why_not_saved(folder.path(), e)}")
     }
 
     report.summary(scheme, suites)
