@@ -1,21 +1,6 @@
 # Notes
 
 ## Open questions
-- **A transition that no bank supports.** SPEC.md wants every transition on a path from start to
-  finish in some script, and no bank tested on a feature that it lacks. If no bank has the features
-  for a transition, both can't hold. The second wins, and the transition is listed with the reason.
-- **Who plays the other sides?** SPEC.md doesn't say. Each bank is tested on each side that it
-  plays, against a simulator that has every feature, so that what it's tested on doesn't depend on
-  any other bank. Banks are tested against each other too where the description pairs them.
-- **What is "short"?** Here each test is as short as it can be, even if fewer and longer tests would
-  take fewer steps in all. A short test is easier to rerun, and its failure is easier to place.
-  It also means that there may be no test of just the plain, successful payment, as in the example.
-- **Is a repeated transition a mistake?** Today each line is a transition, so two that are the same
-  give a bank the same test twice. The alternative is to merge or refuse them, but two lines with
-  different `needs` are the only way to say that either feature will do.
-- **Should a bank take a test in which it only waits?** Today it does, and the transitions there
-  count as covered, even if no bank could play the sides that act. The alternative is to count only
-  the steps in which the bank acts or checks, and to list the rest as left out.
 - **Should an indented, commented-out declaration end the one above?** A comment that's indented
   further ends nothing, so the details below `  # bank Birch plays sender` go to an unindented bank
   above it. Today that's accepted with a warning, to keep rule 9. The alternative is to refuse it,
@@ -38,6 +23,13 @@
 9. Commenting out a bank, a message or a transition never changes another one silently.
 
 ## Other rules
+- A transition that no bank supports is listed with the reason, and isn't scripted.
+- A simulator with every feature plays the other sides, unless the description pairs banks. So what
+  a bank is tested on alone doesn't depend on any other bank.
+- Each test is as short as it can be, even if that takes more tests. So there may be no test of just
+  the plain, successful payment, as in the example.
+- Two identical transition lines are two transitions, and give a bank the same test twice.
+- A test in which a bank only waits counts as coverage, since it shows that the bank stays silent.
 - Transitions that are left out don't change the exit code, and nor does a bank that gets no tests.
 - A description is refused if a payment could reach a `resends`, or a sample's `${id of MESSAGE}`,
   before any such message was sent. A dropped message counts as sent.
