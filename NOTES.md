@@ -18,8 +18,8 @@
 6. A duplicate is an exact copy of a message sent earlier in the test, whatever its sender has
    learned since. No other two share an id.
 7. The output folder is one whole run's work, and no file of the user's is ever replaced.
-8. A new message never quotes one that its sender doesn't know of, when there's one that it does know
-   of to quote.
+8. A new message never quotes one that its sender doesn't know of, when there's one that it does
+   know of to quote.
 9. Commenting out a bank, a message or a transition never changes another one silently.
 
 ## Other rules
