@@ -1,10 +1,7 @@
 # Notes
 
 ## Open questions
-- **Should an indented, commented-out declaration end the one above?** A comment that's indented
-  further ends nothing, so the details below `  # bank Birch plays sender` go to an unindented bank
-  above it. Today that's accepted with a warning, to keep rule 9. The alternative is to refuse it,
-  which would refuse a note that only reads like a declaration too.
+None.
 
 ## Rules that must always hold
 1. Every test can really happen: it begins at the start, follows transitions and ends at a finish.
@@ -21,6 +18,11 @@
 8. A new message never quotes one that its sender doesn't know of, when there's one that it does
    know of to quote.
 9. Commenting out a bank, a message or a transition never changes another one silently.
+10. A bank is certified on a side only if it has scripts there, and has passed every one as it now
+    reads.
+11. No pass or fail vanishes silently: its script is still in the description, or it's listed as no
+    longer counted.
+12. Carrying results to a new folder changes no standing, and leaves the old folder untouched.
 
 ## Other rules
 - A transition that no bank supports is listed with the reason, and isn't scripted.
@@ -33,7 +35,9 @@
 - Transitions that are left out don't change the exit code, and nor does a bank that gets no tests.
 - A description is refused if a payment could reach a `resends`, or a sample's `${id of MESSAGE}`,
   before any such message was sent. A dropped message counts as sent.
-- Only a description's first mistake is reported.
+- Only the first mistake is reported, of the description, then as-issued.txt, then the sheet.
+- A commented-out declaration that's indented too far to end the one above is accepted, with a
+  warning at the next line of detail.
 - The start may be a finish too, if the `start` line comes first.
 - Outside comments, a control character other than a tab is refused, and so is a mark that changes
   the direction of text. A tab is a space in the report's tables.
@@ -50,3 +54,16 @@
   replaced by a new one, without its group or access list.
 - A run that's killed or interrupted leaves `.partial-tree-of-NAME` beside the output folder, until
   the next run that writes that folder.
+- The new folder of a next round can't be inside the folder of results, by rule 12. That exits with 3.
+- A sheet's rows are matched to scripts by planning as-issued.txt again. So a version of the program
+  that chose or numbered tests differently would misread the sheets that are already out.
+- Of several scripts that are the same, "the first" goes by test number, and not by the sheet's rows.
+- A test's number that's typed into a sample or a check is ordinary text when scripts are compared.
+- A sheet's header, tests and banks have to be in the letter case that was issued. Any white space
+  around a cell is ignored, and a row whose cells are all empty is blank.
+- A quotation mark within an unquoted cell is part of it. One that's never closed, or text after a
+  closing one, is a mistake, since it could swallow the rows below.
+- A sheet that isn't UTF-8 can't be read.
+- A note that a spreadsheet would run as a formula is written with a `'`, as in coverage.csv, and
+  such a mark is dropped when a sheet is read.
+- A mark that changes the direction of text prints as a space in a note, as a control character does.
