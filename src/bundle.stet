@@ -5,15 +5,24 @@ import ./report
 import ./samples
 import ./scheme { Scheme }
 import ./scripts
+import ./sheet { Row }
 import ./walks
 
 // Passes `save` each file's path and text, one at a time, since together they can be large.
-pub fn each_file<E>(scheme: Scheme, suites: [Suite], save: fn(Str, Str) fails E) {
+pub fn each_file<E>(
+  description: Str,
+  scheme: Scheme,
+  suites: [Suite],
+  rows: [Row],
+  save: fn(Str, Str) fails E,
+) {
   proved require references.are_all_met(scheme)
   proved require every suite in suites { plan.is_sound(scheme, suite) }
 
   save("coverage.txt", report.coverage(scheme, suites))
   save("coverage.csv", report.spreadsheet(scheme, suites))
+  save(sheet.description_name, description)
+  save(sheet.file_name, sheet.write(rows))
   for suite in suites {
     unique = walks.unique_edges(suite.walks)
     for at in 0..suite.walks.size {

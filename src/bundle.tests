@@ -14,8 +14,9 @@ data Written { name: Text, cast: Cast, scripts: List<List<Step>>, walk: List<Int
 
 fn files_for(description: Str) -> Files {
   scheme = parse(description)
+  suites = plan.plan(scheme)
   var files: Files = Map()
-  each_file(scheme, plan.plan(scheme), (path, text) => {
+  each_file(description, scheme, suites, sheet.blank(scheme, suites), (path, text) => {
     expect not files.has(path)
     files[path] = text
   })
@@ -358,6 +359,16 @@ test "the reports say just what the scripts cover, and why the rest is left out"
   expect read_rows(files.get("coverage.txt") else "") == rows
 }
 
+test "the sheet has a row for each script in a bank's folder" (drawn: Case) {
+  files = files_for(drawn.mended().description())
+  var rows: List<Text> = ["test|bank|result|note"]
+  for test in read_tests(files) {
+    for seat in test.cast { rows.push("{test.name}|{cases.name_of([seat])}||") }
+  }
+
+  expect csv.rows(files.get("results.csv") else "", ',').map(row => row.join("|")) == rows
+}
+
 // `none` is a tab, which would otherwise be drawn too seldom.
 test "the engineer's own words reach the script and both tables" (drawn: List<Char?>) {
   chars = drawn.filter(char => not (char is some(c) and c.is_unsafe_to_print()))
@@ -396,6 +407,9 @@ test "a damaged description is refused or written, and never crashes" (
   at = Int(position) % damaged.size
   if new_byte is some(byte) { damaged[at] = byte } else { damaged.truncate(at) }
 
-  scheme = parse(damaged.utf8_lossy()) catch _ { return }
-  each_file(scheme, plan.plan(scheme), (_, text) => { expect text.ends_with("\n") })
+  description = damaged.utf8_lossy()
+  _ = parse(description) catch _ { return }
+  for path, text in files_for(description) {
+    expect if path == "as-issued.txt" { text == description } else { text.ends_with("\n") }
+  }
 }

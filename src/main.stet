@@ -13,6 +13,7 @@ import ./plan { Suite }
 import ./references
 import ./report
 import ./scheme { Scheme }
+import ./sheet { Row }
 
 // Turns a payment's states and messages into certification tests, and prints what each covers.
 data Options {
@@ -24,7 +25,7 @@ Options is cli.Cli { file as "FILE", out as "-o --out FOLDER" }
 
 // The folder appears whole or not at all. One that has files is refused, since adding to it could
 // leave a bank with a stale script, and replacing it could lose someone's test results.
-fn save_bundle(folder: Path, scheme: Scheme, suites: [Suite]) {
+fn save_bundle(folder: Path, description: Str, scheme: Scheme, suites: [Suite], rows: [Row]) {
   proved require references.are_all_met(scheme)
   proved require every suite in suites { plan.is_sound(scheme, suite) }
 
@@ -36,7 +37,9 @@ fn save_bundle(folder: Path, scheme: Scheme, suites: [Suite]) {
   }
 
   file_trees.save_tree_with(folder, options, (edit tree) => {
-    bundle.each_file(scheme, suites, (path, text) => tree.add_file(path, add => add(text)))
+    bundle.each_file(description, scheme, suites, rows, (path, text) => {
+      tree.add_file(path, add => add(text))
+    })
   })
 }
 
@@ -76,7 +79,7 @@ fn main() -> u8 {
 
   suites = plan.plan(scheme)
   printed = if options.out is some(folder) {
-    save_bundle(folder.path(), scheme, suites) catch e {
+    save_bundle(folder.path(), text, scheme, suites, sheet.blank(scheme, suites)) catch e {
       return report_error(3, "can't write {folder.text()}: {why_not_saved(folder.path(), e)}")
     }
 

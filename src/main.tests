@@ -122,6 +122,18 @@ test "the spreadsheet has a row for each step and each omission" with scenarios 
   })
 }
 
+test "the folder has a blank sheet, and an exact copy of the description" with scenarios {
+  with_tool(() => {
+    exact = "\u{feff}{description.replace("\n", " \r\n")}\r\n# No line break ends this."
+    write_file("in", exact)
+    expect run_command("in --out o") == CommandResult { stdout: summary }
+    expect read_file("o/as-issued.txt") == exact
+    expect read_file("o/results.csv")
+      == "\u{feff}test,bank,result,note\r\nT001,Ash as payer,,\r\nT002,Ash as payer,,\r\n"
+        + "T003,Elm as payee,,\r\nT004,Elm as payee,,\r\n"
+  })
+}
+
 test "a folder that has files is left alone" with scenarios {
   with_tool(() => {
     expect run_command("in --out o").exit_code == 0

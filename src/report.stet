@@ -5,9 +5,7 @@ import ./plan { Reason, Suite }
 import ./scheme { Lineup, Scheme }
 import ./walks { Walk }
 
-pub fn lineup_name(lineup: Lineup) -> Text {
-  lineup.map(seat => "{seat.bank} as {seat.side}").join(", ")
-}
+pub fn lineup_name(lineup: Lineup) -> Text { lineup.map(seat => seat.wording()).join(", ") }
 
 // How many tests each lineup has, and the transitions that are in none of them.
 pub fn summary(scheme: Scheme, suites: [Suite]) -> Text {

@@ -24,6 +24,8 @@ pub type Lineup = List<Seat>
 
 pub data Seat { side: Text, bank: Text }
 
+pub fn Seat.wording(self) -> Text { "{@bank} as {@side}" }
+
 // In a sample, the simulator is named by this and its side. No bank's name begins with it.
 pub const simulator_prefix = "SIM-"
 
