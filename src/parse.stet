@@ -5,7 +5,7 @@ import ./scheme {
   simulator_prefix,
 }
 
-// What's wrong with a description, and on which line if it's on one.
+// What's wrong with a description or a sheet, and on which line if it's on one.
 pub data Mistake { line: Size?, message: Text }
 
 type Kind = side | feature | bank | state | message

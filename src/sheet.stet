@@ -1,5 +1,7 @@
 // The sheet that results are entered on. It has a row for each script that a bank gets.
 import csv
+import unicode
+import ./parse { Mistake }
 import ./plan { Suite }
 import ./scheme { Scheme, Seat }
 
@@ -42,4 +44,55 @@ pub fn write(rows: [Row]) -> Text {
   }
 
   "\u{feff}{sheet.take_text()}"  // Excel needs the mark to read UTF-8.
+}
+
+// Returns the rows that were issued, in their own order, with what the sheet has for each.
+pub fn read(text: Str, take issued: List<Row>) -> List<Row> {
+  separator = separator_of(text)
+  leniency = csv.Leniency { quotes: :allow_bare, trim_around_quotes: true, allow_lone_cr: true }
+  strict = csv.repair(text, separator, leniency)
+  var reader = csv.reader(strict, separator)
+  if next_cells(edit reader) != header {
+    fail mistake(reader, "expected the header `{header.join(",")}`")
+  }
+
+  var positions = Map<(Text, Text), Size>(), lines = Map<Size, Size>()
+  for at, row in issued { positions[(row.test, row.seat.wording())] = at }
+  while next_cells(edit reader) is some(cells) {
+    [test, bank, word, note] =
+      cells else fail mistake(reader, "expected 4 cells, but there are {cells.size}")
+    outcome = Outcome.all.first_where(outcome => outcome.cell.equals_no_case_ascii(word))
+      else fail mistake(reader, "expected `pass`, `fail` or no result, but found `{word}`")
+    at = positions.get((test, bank))
+      else fail mistake(reader, "no test `{test}` was issued to `{bank}`")
+    if lines.get(at) is some(line) {
+      fail mistake(reader, "{test} for {bank} is already on line {line}")
+    }
+
+    lines[at] = reader.line
+    issued[at].entry = Entry { outcome, note: csv.unescape_formula(note) }
+  }
+
+  issued
+}
+
+// The one after the header's first word. Blank rows may come before that.
+fn separator_of(text: Str) -> csv.Separator {
+  start = text.bytes.find_where(byte => byte.is_letter()) else return ','
+  if text.bytes[start..].first_where(byte => byte is ',' | ';') == ';' { ';' } else { ',' }
+}
+
+// The cells of the next row that isn't blank, without the spaces around them.
+fn next_cells(edit reader: csv.Reader) -> List<Text>? {
+  loop {
+    has_row = reader.next() catch e { fail mistake(reader, "{e.kind.message()}") }
+    if not has_row { return none }
+    cells = reader.row.map(cell => Text(unicode.trim(cell)))
+    if cells.any(cell => not cell.is_empty()) { return cells }
+  }
+}
+
+// A row may have several lines, and this names its first.
+fn mistake(reader: csv.Reader, take message: Text) -> Mistake {
+  Mistake { line: reader.line, message }
 }
