@@ -57,9 +57,13 @@ pub proof fn scripts_match(steps: [Transition], side: Text, at: Size) {
 
 // The script as its player reads it.
 pub fn write(scheme: Scheme, test: Test, messages: [Sample?], side: Str) -> Text {
+  "{scheme.title}\n{below_title(scheme, test, messages, side)}"
+}
+
+pub fn below_title(scheme: Scheme, test: Test, messages: [Sample?], side: Str) -> Text {
   others =
     scheme.sides.filter(other => other != side).map(other => "{test.player(other)} as {other}")
-  var text = "{scheme.title}\nTest {test.name}: script for {test.player(side)} as {side}\n\n"
+  var text = "Test {test.name}: script for {test.player(side)} as {side}\n\n"
   if not others.is_empty() { text += "With: {others.join(", ")}\n" }
   text += "Payment id: {samples.payment_id(test)}\n"
   text += "This test is here to cover:\n"

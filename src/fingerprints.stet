@@ -1,0 +1,49 @@
+// Tells which scripts are the same, whatever their numbers.
+import sha256
+import ./plan { Suite, Test }
+import ./references
+import ./samples { Sample }
+import ./scheme { Scheme, Seat }
+import ./scripts
+
+// A digest of a script's text and its own samples, which together can be large. It leaves out the
+// title, the test's number and what the test is there to cover.
+pub type Fingerprint = [u8; 32]
+
+// No description has a control character, so its own words can't be taken for either of these.
+const any_number = "\u{1}"
+const before_sample = "\u{2}"
+
+// The fingerprint of each bank's script, by its test's name and its seat.
+pub fn of_scripts(scheme: Scheme, suites: [Suite]) -> Map<(Text, Seat), Fingerprint> {
+  proved require references.are_all_met(scheme)
+  proved require every suite in suites { plan.is_sound(scheme, suite) }
+
+  var found = Map<(Text, Seat), Fingerprint>()
+  for suite in suites {
+    for at in 0..suite.walks.size {
+      // With no transition that's its own, the test has no lines on what it's there to cover.
+      test = Test { ..suite.test_at(at, scheme, unique: Set()), name: any_number }
+      proof references.are_met_on_the_way(scheme, test.steps)
+      messages = samples.for_test(scheme, test)
+      for seat in suite.lineup {
+        found[(suite.test_name(at), seat)] = of_script(scheme, test, messages, seat.side)
+      }
+    }
+  }
+
+  found
+}
+
+fn of_script(scheme: Scheme, test: Test, messages: [Sample?], side: Str) -> Fingerprint {
+  var hash = sha256.Sha256.new()
+  hash.add(scripts.below_title(scheme, test, messages, side))
+  for at, instruction in scripts.script(test.steps, side) {
+    if instruction is not :wait and messages[at] is some(sample) {
+      hash.add(before_sample)
+      hash.add(sample.contents)
+    }
+  }
+
+  hash.digest()
+}
