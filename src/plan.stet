@@ -83,11 +83,7 @@ pub fn plan(scheme: Scheme) -> List<Suite> {
 fn lineups(scheme: Scheme) -> List<Lineup> {
   claim are_all_lineups(scheme, result)
 
-  var alone = List<Lineup>()
-  for name, bank in scheme.banks {
-    for side in bank.sides { alone.push([Seat { side, bank: name }]) }
-  }
-
+  alone: List<Lineup> = scheme.seats().map(seat => [seat])
   alone + scheme.pairings
 }
 

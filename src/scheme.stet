@@ -65,6 +65,16 @@ pub fn Scheme.bank(self, name: Str) -> read Bank {
   @banks.get(name) else panic("banks are declared")
 }
 
+// Each bank on each side that it plays, in the order that they're declared.
+pub fn Scheme.seats(self) -> List<Seat> {
+  var seats = List<Seat>()
+  for name, bank in @banks {
+    for side in bank.sides { seats.push(Seat { side, bank: name }) }
+  }
+
+  seats
+}
+
 pub fn Scheme.message(self, name: Str) -> read Message {
   @messages.get(name) else panic("messages are declared")
 }
