@@ -1,6 +1,7 @@
-// paycert FILE [--out FOLDER]
+// paycert FILE [--results FOLDER] [--out FOLDER]
 //
 // Reads the description of a payment, and reports or writes the tests that certify each bank.
+// Given the results of those tests, it says who is certified.
 import cli
 import error
 import file_details
@@ -8,20 +9,44 @@ import file_trees
 import io
 import system
 import ./bundle
-import ./parse
+import ./parse { Mistake }
 import ./plan { Suite }
 import ./references
 import ./report
+import ./results { Carried, Script }
 import ./scheme { Scheme }
 import ./sheet { Row }
+import ./standings
 
 // Turns a payment's states and messages into certification tests, and prints what each covers.
 data Options {
-  file: cli.File,  // the description of the payment and the banks
-  out: cli.File?,  // write the scripts to this folder, which has to be new or empty
+  file: cli.File,      // the description of the payment and the banks
+  out: cli.File?,      // write the scripts to this folder, which has to be new or empty
+  results: cli.File?,  // say who is certified, by the results.csv in this folder
 }
 
-Options is cli.Cli { file as "FILE", out as "-o --out FOLDER" }
+Options is cli.Cli {
+  file as "FILE", out as "-o --out FOLDER", results as "--results FOLDER"
+}
+
+// A mistake in one of the two files of a folder of results.
+data FolderMistake { file_name: Text, mistake: Mistake }
+
+// The scripts that were issued in a folder, with what its sheet has for each.
+fn read_issued(folder: Path) -> List<Script> {
+  description = io.read_text("{folder}/{sheet.description_name}")
+  entered = io.read_text("{folder}/{sheet.file_name}")
+  scheme = parse.parse(description) catch mistake {
+    fail FolderMistake { file_name: sheet.description_name, mistake }
+  }
+
+  suites = plan.plan(scheme)
+  rows = sheet.read(entered, sheet.blank(scheme, suites)) catch mistake {
+    fail FolderMistake { file_name: sheet.file_name, mistake }
+  }
+
+  results.scripts_for(rows, scheme, suites)
+}
 
 // The folder appears whole or not at all. One that has files is refused, since adding to it could
 // leave a bank with a stale script, and replacing it could lose someone's test results.
@@ -65,24 +90,44 @@ fn report_error(exit_code: u8, message: Str) -> u8 {
   io.report(exit_code, "paycert: {system.unquoted_line(message)}")
 }
 
+fn report_mistake(file: Str, mistake: Mistake) -> u8 {
+  place = if mistake.line is some(line) { ":{line}" } else { "" }
+  report_error(1, "{file}{place}: {mistake.message}")
+}
+
 fn main() -> u8 {
   options = cli.read<Options>("paycert") catch e { return cli.report(e) }
   text = io.read_text(options.file.path()) catch e { return report_error(2, "{e}") }
-  scheme = parse.parse(text) catch mistake {
-    place = if mistake.line is some(line) { ":{line}" } else { "" }
-    return report_error(1, "{options.file.text()}{place}: {mistake.message}")
-  }
+  scheme = parse.parse(text) catch mistake { return report_mistake(options.file.text(), mistake) }
 
   for warning in scheme.warnings {
     _ = report_error(0, "{options.file.text()}:{warning.line}: warning: {warning.message}")
   }
 
   suites = plan.plan(scheme)
-  printed = if options.out is some(folder) {
+  var carried: Carried? = none
+  if options.results is some(folder) {
+    issued = read_issued(folder.path()) catch e {
+      return match e {
+        io.Error(failure) => report_error(2, "{failure}")
+        FolderMistake(found) =>
+          report_mistake("{folder.text().trim_suffix("/")}/{found.file_name}", found.mistake)
+      }
+    }
+
+    present = results.scripts_for(sheet.blank(scheme, suites), scheme, suites)
+    carried = results.carry(issued, present)
+  }
+
+  if options.out is some(folder) {
     save_bundle(folder.path(), text, scheme, suites, sheet.blank(scheme, suites)) catch e {
       return report_error(3, "can't write {folder.text()}: {why_not_saved(folder.path(), e)}")
     }
+  }
 
+  printed = if carried is some(counted) {
+    standings.write(scheme, counted)
+  } else if options.out is not none {
     report.summary(scheme, suites)
   } else {
     report.coverage(scheme, suites)

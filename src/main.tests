@@ -422,3 +422,252 @@ test "a bank can't be named like a simulator" with scenarios {
     }
   })
 }
+
+// Taking results back.
+
+const transfers = """
+  title Credit transfer
+  sides sender, switch
+  features recall
+  bank Alder plays sender
+    supports recall
+  bank Birch plays sender
+  start new
+  states sent
+  finish settled, rejected, returned
+  message transfer
+  message acceptance
+  message rejection
+    | <Rejected id="$\{id}" about="$\{id of transfer}"/>
+  message recall
+  new -> sent: sender sends transfer to switch
+  sent -> settled: switch sends acceptance to sender
+  sent -> rejected: switch sends rejection to sender
+  settled -> returned: sender sends recall to switch
+    needs recall
+
+  """
+
+const paired = """
+  title Paired
+  sides sender, receiver
+  bank Alder plays sender
+  bank Birch plays receiver
+  pair Birch as receiver, Alder as sender
+  start new
+  finish accepted, refused
+  states sent
+  message transfer
+  message yes
+  message no
+  new -> sent: sender sends transfer to receiver
+  sent -> accepted: receiver sends yes to sender
+  sent -> refused: receiver sends no to sender
+
+  """
+
+// Puts a description and the rows of its sheet in the folder r1.
+fn write_round(issued: Str, rows: Str) {
+  write_file("r1/as-issued.txt", issued)
+  write_file("r1/results.csv", "test,bank,result,note\n{rows}")
+}
+
+const entered = """
+  T001,Alder as sender,pass,
+  T002,Alder as sender,pass,log 17
+  T003,Birch as sender,pass,
+  T004,Birch as sender,fail,no release
+  """
+
+test "by a new sheet, every script is still to pass" with scenarios {
+  with_tool(() => {
+    write_file("in", transfers)
+    expect run_command("in --out r1") == CommandResult {
+      stdout: """
+        Credit transfer
+        4 tests, covering 4 of 4 transitions
+
+          Banks            Tests  Transitions
+          Alder as sender  2      4
+          Birch as sender  2      3
+
+        """,
+    }
+
+    expect run_command("in --results r1") == CommandResult {
+      stdout: """
+        Credit transfer
+        0 of 2 certified
+
+          Bank             Passed  Failed  To run  Standing
+          Alder as sender  0       0       2       unfinished
+          Birch as sender  0       0       2       unfinished
+
+        Still to pass
+          Test  Bank             Why      Note
+          T001  Alder as sender  not run
+          T002  Alder as sender  not run
+          T003  Birch as sender  not run
+          T004  Birch as sender  not run
+
+        """,
+    }
+  })
+}
+
+test "paired banks each have a result, on a sheet as a spreadsheet saves it" with scenarios {
+  with_tool(() => {
+    write_file("in", paired)
+    write_file("r1/as-issued.txt", paired)
+    write_file(
+      "r1/results.csv",
+      "\u{feff}test;bank;result;note\r\nT006;Alder as sender;;booked\r\n"
+        + "T005;Birch as receiver;Fail;\"late; see \"\"log 4\"\",\npage 2\"\r\n;;;\r\n"
+        + "T005;Alder as sender; PASS ;\r\n\"T004\";\"Birch as receiver\";\"pass\";\"\"\r\n"
+        + "T003;Birch as receiver;pass;\r\n\r\nT002;Alder as sender;pass;\r\n"
+        + "T001;Alder as sender;Pass;\r\n",
+    )
+    expect run_command("in --results r1") == CommandResult {
+      stdout: """
+        Paired
+        0 of 2 certified
+
+          Bank               Passed  Failed  To run  Standing
+          Alder as sender    3       0       1       unfinished
+          Birch as receiver  2       1       1       failed
+
+        Still to pass
+          Test  Bank               Why      Note
+          T005  Birch as receiver  failed   late; see "log 4", page 2
+          T006  Alder as sender    not run  booked
+          T006  Birch as receiver  not run
+
+        """,
+    }
+  })
+}
+
+test "a changed sample undoes a result, and another side's check doesn't" with scenarios {
+  with_tool(() => {
+    write_round(transfers, entered)
+    write_file(
+      "in",
+      transfers
+        .replace("<Rejected", "<Rejected code=\"AC04\"")
+        .replace("transfer to switch", "transfer to switch\n  check switch: it is logged"),
+    )
+    expect run_command("in --results r1") == CommandResult {
+      stdout: """
+        Credit transfer
+        0 of 2 certified
+
+          Bank             Passed  Failed  To run  Standing
+          Alder as sender  1       0       1       unfinished
+          Birch as sender  1       0       1       unfinished
+
+        Still to pass
+          Test  Bank             Why      Note
+          T002  Alder as sender  not run
+          T004  Birch as sender  not run
+
+        No longer counted
+          Was   Bank             Result
+          T002  Alder as sender  pass
+          T004  Birch as sender  fail
+
+        """,
+    }
+  })
+}
+
+test "a failure counts for each script that's the same" with scenarios {
+  twins = """
+    title Twins
+    sides sender, switch
+    features instant
+    bank Alder plays sender
+      supports instant
+    bank Birch plays sender
+    start new
+    finish done
+    message transfer
+    new -> done: sender sends transfer to switch
+      needs instant
+    new -> done: sender sends transfer to switch
+      needs instant
+    """
+  with_tool(() => {
+    write_file("in", twins)
+    write_round(twins, "T001,Alder as sender,pass,fine\nT002,Alder as sender,fail,debited twice\n")
+    expect run_command("in --results r1") == CommandResult {
+      stdout: """
+        Twins
+        0 of 2 certified
+
+          Bank             Passed  Failed  To run  Standing
+          Alder as sender  0       2       0       failed
+          Birch as sender  0       0       0       no tests
+
+        Still to pass
+          Test  Bank             Why     Note
+          T001  Alder as sender  failed  debited twice
+          T002  Alder as sender  failed  debited twice
+
+        """,
+    }
+  })
+}
+
+test "when every script has passed, there's just the table" with scenarios {
+  with_tool(() => {
+    write_file("in", transfers)
+    write_round(transfers, entered.replace("fail", "pass"))
+    expect run_command("in --results r1").stdout == """
+      Credit transfer
+      2 of 2 certified
+
+        Bank             Passed  Failed  To run  Standing
+        Alder as sender  2       0       0       certified
+        Birch as sender  2       0       0       certified
+
+      """
+  })
+}
+
+test "a control character in a note is a space, but doesn't end a line" with scenarios {
+  control = each("\t", "\n", "\u{0}", "\u{1b}", "\u{85}", "\u{2028}", "\u{202e}")
+  with_tool(() => {
+    write_file("in", transfers)
+    write_round(transfers, entered.replace("no release", "\"no{control}release {control}\""))
+    expect run_command("in --results r1").stdout.ends_with("  failed  no release\n")
+  })
+}
+
+test "the folder's description has its mistakes reported, but not its warnings" with scenarios {
+  with_tool(() => {
+    write_file("in", recalls)
+    write_round(recalls.replace("bank Birch", " # bank Birch"), "")
+    outcome = run_command("in --results r1")
+    expect outcome.exit_code == 0 and outcome.stderr == ""
+
+    write_round("sides a\nbank Ash plays b", "")
+    expect run_command("in --results r1/") == CommandResult {
+      exit_code: 1,
+      stderr: "paycert: r1/as-issued.txt:2: no side named `b` is declared above\n",
+    }
+  })
+}
+
+test "both files have to be readable" with scenarios {
+  name = each("as-issued.txt", "results.csv")
+  with_tool(() => {
+    write_round(transfers, entered)
+    write_file("r1/{name}", [u8(0xe9)])
+    outcome = run_command("in --results r1")
+    expect outcome.exit_code == 2 and outcome.stdout == "" and outcome.stderr.contains("UTF-8")
+
+    io.remove("r1/{name}")
+    expect run_command("in --results r1")
+      == CommandResult { exit_code: 2, stderr: "paycert: \"r1/{name}\": no such file or folder\n" }
+  })
+}

@@ -1,10 +1,24 @@
 // Decides which results count for the scripts as they now read, and who is certified by them.
 import ./fingerprints { Fingerprint }
-import ./scheme { Seat }
+import ./plan { Suite }
+import ./references
+import ./scheme { Scheme, Seat }
 import ./sheet { Entry, Outcome, Row }
 
 // A row of a sheet, and the script that it's for.
 pub data Script { row: Row, fingerprint: Fingerprint }
+
+// The rows are those of a sheet for these suites.
+pub fn scripts_for(rows: [Row], scheme: Scheme, suites: [Suite]) -> List<Script> {
+  proved require references.are_all_met(scheme)
+  proved require every suite in suites { plan.is_sound(scheme, suite) }
+
+  found = fingerprints.of_scripts(scheme, suites)
+  rows.map(row => Script {
+    row,
+    fingerprint: found.get((row.test, row.seat)) else panic("each row is for a bank's script"),
+  })
+}
 
 // `rows` are those of the present scripts. `uncounted` are the old ones that count for none.
 pub data Carried { rows: List<Row>, uncounted: List<Row> }

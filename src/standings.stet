@@ -1,0 +1,49 @@
+// Says who is certified, what's still to pass, and which results no longer count.
+import ./report { table_of }
+import ./results { Carried }
+import ./scheme { Scheme }
+
+pub fn write(scheme: Scheme, carried: Carried) -> Text {
+  tallies = results.tallies(scheme.seats(), carried.rows)
+  certified = tallies.count(((_, tally)) => tally.standing() == :certified)
+  banks: List<List<Text>> = tallies.map(((seat, tally)) => [
+    seat.wording(),
+    tally.passed.with_commas(),
+    tally.failed.with_commas(),
+    tally.to_run.with_commas(),
+    tally.standing().wording,
+  ])
+
+  to_pass: List<List<Text>> = carried.rows.filter(row => row.entry.outcome != :passed).map(row => [
+    row.test,
+    row.seat.wording(),
+    if row.entry.outcome == :failed { "failed" } else { "not run" },
+    on_one_line(row.entry.note),
+  ])
+
+  uncounted: List<List<Text>> =
+    carried.uncounted.map(row => [row.test, row.seat.wording(), row.entry.outcome.cell])
+
+  var text = "{scheme.title}\n"
+  text += "{certified.with_commas()} of {tallies.size.with_commas()} certified\n\n"
+  text += table_of(["Bank", "Passed", "Failed", "To run", "Standing"], banks)
+  if not to_pass.is_empty() {
+    text += "\nStill to pass\n{table_of(["Test", "Bank", "Why", "Note"], to_pass)}"
+  }
+
+  if not uncounted.is_empty() {
+    text += "\nNo longer counted\n{table_of(["Was", "Bank", "Result"], uncounted)}"
+  }
+
+  text
+}
+
+// A note ends its line, and no line may end in a space.
+fn on_one_line(note: Str) -> Text {
+  var text = ""
+  for char in note.chars {
+    text.push_char(if char.is_unsafe_to_print() { ' ' } else { char })
+  }
+
+  text.trim_end()
+}
