@@ -85,6 +85,16 @@ fn why_not_saved(folder: Path, failure: error.Error) -> Text {
   "{failure}, so name a new or empty folder"
 }
 
+// The folder of results has to stay untouched, so the next round can't be written anywhere in it.
+fn why_not_apart(folder: Path, earlier: Path) -> Text? {
+  is_within = io.is_within(folder, earlier) catch e { return "{e}" }
+  if is_within {
+    "the folder of results has to stay as it is, so name a new one outside it"
+  } else {
+    none
+  }
+}
+
 // Prints the message on standard error, with any control characters escaped, and returns the code.
 fn report_error(exit_code: u8, message: Str) -> u8 {
   io.report(exit_code, "paycert: {system.unquoted_line(message)}")
@@ -120,7 +130,13 @@ fn main() -> u8 {
   }
 
   if options.out is some(folder) {
-    save_bundle(folder.path(), text, scheme, suites, sheet.blank(scheme, suites)) catch e {
+    if options.results is some(earlier)
+        and why_not_apart(folder.path(), earlier.path()) is some(why) {
+      return report_error(3, "can't write {folder.text()}: {why}")
+    }
+
+    rows = if carried is some(counted) { counted.rows } else { sheet.blank(scheme, suites) }
+    save_bundle(folder.path(), text, scheme, suites, rows) catch e {
       return report_error(3, "can't write {folder.text()}: {why_not_saved(folder.path(), e)}")
     }
   }

@@ -671,3 +671,85 @@ test "both files have to be readable" with scenarios {
       == CommandResult { exit_code: 2, stderr: "paycert: \"r1/{name}\": no such file or folder\n" }
   })
 }
+
+// Each file and folder below this one, with each file's text.
+fn contents_of(folder: Path) -> List<(Text, Text?)> {
+  io.walk(folder, _ => true).map(entry => (entry.name, read_file("{folder}/{entry.name}")))
+}
+
+test "the next round's sheet has the results that still count" with scenarios {
+  standings = """
+    Credit transfer, second round
+    1 of 3 certified
+
+      Bank             Passed  Failed  To run  Standing
+      Cedar as sender  0       0       2       unfinished
+      Alder as sender  2       0       0       certified
+      Birch as sender  0       1       1       failed
+
+    Still to pass
+      Test  Bank             Why      Note
+      T001  Cedar as sender  not run
+      T002  Cedar as sender  not run
+      T005  Birch as sender  not run
+      T006  Birch as sender  failed   no release
+
+    """
+  uncounted = "No longer counted\n  Was   Bank             Result\n  T003  Birch as sender  pass\n"
+  edited = transfers
+    .replace("Credit transfer", "Credit transfer, second round")
+    .replace("bank Alder", "bank Cedar plays sender\nbank Alder")
+    .replace("Birch plays sender", "Birch plays sender\n  supports recall")
+  with_tool(() => {
+    write_file("in", edited)
+    write_round(transfers, entered.replace("pass", each("pass", "PASS")))
+    before = contents_of("r1")
+    expect run_command("in --results r1 --out r2")
+      == CommandResult { stdout: "{standings}\n{uncounted}" }
+    expect run_command("in --results r2") == CommandResult { stdout: standings }
+    expect contents_of("r1") == before
+    expect read_file("r2/results.csv")
+      == "\u{feff}test,bank,result,note\r\nT001,Cedar as sender,,\r\nT002,Cedar as sender,,\r\n"
+        + "T003,Alder as sender,pass,\r\nT004,Alder as sender,pass,log 17\r\n"
+        + "T005,Birch as sender,,\r\nT006,Birch as sender,fail,no release\r\n"
+
+    // The rest of the folder is as usual.
+    expect run_command("in --out plain").exit_code == 0
+    expect contents_of("r2").filter(file => file.0 != "results.csv")
+      == contents_of("plain").filter(file => file.0 != "results.csv")
+  })
+}
+
+test "a mistake in the sheet prints no report and writes nothing" with scenarios {
+  with_tool(() => {
+    write_file("in", transfers)
+    write_round(transfers, "T001,Alder as sender,pass,\"two\nlines\"\nT003,Alder as sender,pass,\n")
+    before = contents_of(".")
+    expect run_command("in --results r1 --out r2") == CommandResult {
+      exit_code: 1,
+      stderr: "paycert: r1/results.csv:4: no test `T003` was issued to `Alder as sender`\n",
+    }
+
+    expect contents_of(".") == before
+  })
+}
+
+test "the next round can't be written in the folder of results" with scenarios {
+  earlier = each("r1", "./r1/", "link")
+  out = each("r1", "r1/next", "r1/empty", "r1/empty/next", "link/next", "other/../r1/next")
+  with_tool(() => {
+    write_round(transfers, entered)
+    io.make_folders("r1/empty")
+    io.make_folders("other")
+    file_details.make_symlink("r1", "link")
+    before = contents_of("r1")
+    expect run_command("in --results {earlier} --out {out}") == CommandResult {
+      exit_code: 3,
+      stderr: "paycert: can't write {out}: "
+        + "the folder of results has to stay as it is, so name a new one outside it\n",
+    }
+
+    expect contents_of("r1") == before
+    expect run_command("in --results {earlier} --out r1-next").exit_code == 0
+  })
+}

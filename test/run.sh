@@ -57,3 +57,22 @@ expect_text err 'no such file or folder'
 
 expect_exit 0 "$PROGRAM" --help
 expect_text out usage
+
+# A whole round. Everything passes, and then Birch gains a feature that only a sender needs.
+sed 's/,,\r$/,pass,/' again/results.csv > scripts/results.csv
+expect_exit 0 "$PROGRAM" "$example" --results scripts
+expect_text out '5 of 5 certified'
+
+cp -R scripts untouched
+sed 's/^  supports retry$/&, enquiry/' "$example" > edited
+expect_exit 0 "$PROGRAM" edited --results scripts --out second
+expect_text out '4 of 5 certified'
+cmp edited second/as-issued.txt
+head -n 9 out > standings
+expect_exit 0 "$PROGRAM" edited --results second
+head -n 9 out | diff - standings
+
+ln -s scripts earlier
+expect_exit 3 "$PROGRAM" edited --results scripts --out earlier/third
+expect_text err 'the folder of results has to stay as it is'
+diff -r scripts untouched
