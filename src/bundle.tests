@@ -337,13 +337,6 @@ fn section_rows(case: Case, cast: Cast, tests: [Written]) -> List<Text> {
   rows
 }
 
-// Two or more spaces separate the cells of a table.
-fn read_rows(text: Str) -> List<Text> {
-  text.lines().filter(line => not line.is_empty()).map(line => {
-    line.split_text("  ").map(cell => cell.trim()).filter(cell => not cell.is_empty()).join("|")
-  })
-}
-
 test "the reports say just what the scripts cover, and why the rest is left out" (drawn: Case) {
   case = drawn.mended()
   files = files_for(case.description())
@@ -356,7 +349,7 @@ test "the reports say just what the scripts cover, and why the rest is left out"
   rows.append(key_rows(case))
   rows.push("Below, * marks a transition that no other test in its table covers.")
   for cast in case.casts() { rows.append(section_rows(case, cast, tests_of(tests, cast))) }
-  expect read_rows(files.get("coverage.txt") else "") == rows
+  expect cases.read_rows(files.get("coverage.txt") else "") == rows
 }
 
 test "the sheet has a row for each script in a bank's folder" (drawn: Case) {

@@ -320,3 +320,10 @@ pub fn describe_conversation(moves: [Move]) -> Text {
   lines.push("finish s{moves.size}")
   (lines + payment_lines(moves)).join("\n")
 }
+
+// A report's lines, with a | wherever two or more spaces separate the cells of a table.
+pub fn read_rows(text: Str) -> List<Text> {
+  text.lines().filter(line => not line.is_empty()).map(line => {
+    line.split_text("  ").map(cell => cell.trim()).filter(cell => not cell.is_empty()).join("|")
+  })
+}
