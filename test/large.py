@@ -55,3 +55,19 @@ for event in ["b sends ok to a", "a sends ok to b, dropped", "a resends pay to b
               "a resends pay to b, dropped", "a times out after 1s", "a does a review"]:
     seconds = seconds_to_write(chain(30_000, event))
     assert seconds < 4 * usual, f"`{event}` took {seconds:.1f} s, and new messages {usual:.1f} s"
+
+# A sheet of 50,000 rows, whose scripts all differ or are all the same. A new bank renumbers them.
+distinct = [line for n in range(50_000) for line in ["s0 -> end: a sends pay to b", f"check a: {n}"]]
+for lines, counts in [(distinct, "49,999 1"), (["s0 -> end: a sends pay to b"] * 50_000, "0 50,000")]:
+    os.makedirs("round", exist_ok=True)
+    with open("round/as-issued.txt", "w") as file:
+        file.write("\n".join(HEAD + ["bank Elm plays a"] + lines))
+    with open("round/results.csv", "w") as file:
+        file.write("test,bank,result,note\nT100000,Elm as a,fail,late\n")
+        file.writelines(f"T{n},Elm as a,pass,log {n}\n" for n in range(99_999, 50_000, -1))
+    before = resource.getrusage(resource.RUSAGE_CHILDREN).ru_utime
+    report = run(["bank Oak plays a", "bank Elm plays a"] + lines, "--results", "round")
+    seconds = resource.getrusage(resource.RUSAGE_CHILDREN).ru_utime - before
+    assert seconds < 10, f"a sheet of 50,000 rows took {seconds:.0f} s"
+    assert " ".join(report[6].split()) == f"Elm as a {counts} 0 failed"
+    assert report[-1].split() == "T150000 Elm as a failed late".split()
