@@ -12,6 +12,7 @@ pub data Script { row: Row, fingerprint: Fingerprint }
 pub fn scripts_for(rows: [Row], scheme: Scheme, suites: [Suite]) -> List<Script> {
   proved require references.are_all_met(scheme)
   proved require every suite in suites { plan.is_sound(scheme, suite) }
+  claim result.map(script => script.row) == rows
 
   found = fingerprints.of_scripts(scheme, suites)
   rows.map(row => Script {
@@ -24,6 +25,28 @@ pub fn scripts_for(rows: [Row], scheme: Scheme, suites: [Suite]) -> List<Script>
 pub data Carried { rows: List<Row>, uncounted: List<Row> }
 
 pub fn carry(issued: [Script], present: [Script]) -> Carried {
+  claim result.rows.size == present.size
+  claim every at, script in present {
+    row = result.rows[at]
+    row.test == script.row.test
+      and row.seat == script.row.seat
+      and counts_for(issued, script.fingerprint, row.entry)
+  }
+
+  // Nothing is passed unless that very script was, and no failure of it is hidden.
+  claim every at, script in present {
+    (result.rows[at].entry.outcome == :passed)
+      == (was(issued, script.fingerprint, :passed) and not was(issued, script.fingerprint, :failed))
+  }
+
+  // No pass or fail vanishes silently, and no other row is listed.
+  claim every row: Row {
+    result.uncounted.has(row)
+      == (row.entry.outcome != :not_run and any earlier in issued {
+        earlier.row == row and not present.any(script => script.fingerprint == earlier.fingerprint)
+      })
+  }
+
   deciding = deciding_positions(issued)
   kept = Set.of(present.map(script => script.fingerprint))
   Carried {
@@ -45,8 +68,12 @@ fn Script.outcome(self) -> Outcome { @row.entry.outcome }
 
 // Of the scripts that are the same, the first that weighs most decides.
 fn deciding_positions(issued: [Script]) -> Map<Fingerprint, Size> {
+  claim has_deciders(issued, result)
+
   var deciding = Map<Fingerprint, Size>()
   for at, script in issued {
+    invariant has_deciders(issued[..at], deciding)
+
     edit best = deciding.get_or_insert(script.fingerprint, at)
     if weight(script.outcome()) > weight(issued[best].outcome()) { best = at }
   }
@@ -78,8 +105,25 @@ pub fn Tally.standing(self) -> Standing {
 
 // The tally of each of these seats.
 pub fn tallies(seats: [Seat], rows: [Row]) -> List<(Seat, Tally)> {
+  claim result.size == seats.size
+  claim every at, seat in seats {
+    result[at].0 == seat and is_tally_of(rows, seat, result[at].1)
+  }
+
+  // A bank is certified just if it has scripts on that side, and has passed every one.
+  claim every at, seat in seats {
+    (result[at].1.standing() == :certified)
+      == (rows.any(row => row.seat == seat) and every row in rows {
+        if row.seat == seat { row.entry.outcome == :passed }
+      })
+  }
+
   var counted = Map<Seat, Tally>()
-  for row in rows {
+  for done, row in rows {
+    invariant every seat: Seat {
+      is_tally_of(rows[..done], seat, counted.get(seat) else Tally {})
+    }
+
     edit tally = counted.get_or_insert(row.seat, Tally {})
     match row.entry.outcome {
       :passed => tally.passed += 1
@@ -89,4 +133,63 @@ pub fn tallies(seats: [Seat], rows: [Row]) -> List<(Seat, Tally)> {
   }
 
   seats.map(seat => (seat, counted.get(seat) else Tally {}))
+}
+
+// What the results have to be.
+
+// Whether a script with this fingerprint has that outcome.
+spec fn was(issued: [Script], fingerprint: Fingerprint, outcome: Outcome) -> Bool {
+  any script in issued {
+    script.fingerprint == fingerprint and script.row.entry.outcome == outcome
+  }
+}
+
+// Whether the script at `at` is the first such that failed, else that passed, else the first.
+spec fn decides(issued: [Script], fingerprint: Fingerprint, at: Int) -> Bool {
+  0 <= at < issued.size and issued[at].fingerprint == fingerprint and {
+    outcome = issued[at].row.entry.outcome
+    (every earlier in 0..at {
+      issued[earlier].fingerprint != fingerprint or issued[earlier].row.entry.outcome != outcome
+    })
+      and (outcome == :failed or not was(issued, fingerprint, :failed))
+      and (outcome != :not_run or not was(issued, fingerprint, :passed))
+  }
+}
+
+spec fn has_deciders(issued: [Script], deciding: Map<Fingerprint, Size>) -> Bool {
+  every fingerprint: Fingerprint {
+    match deciding.get(fingerprint) {
+      some(at) => decides(issued, fingerprint, at)
+      none => every script in issued { script.fingerprint != fingerprint }
+    }
+  }
+}
+
+// Whether the entry is the deciding script's, or is blank if no such script was issued.
+spec fn counts_for(issued: [Script], fingerprint: Fingerprint, entry: Entry) -> Bool {
+  if issued.any(script => script.fingerprint == fingerprint) {
+    any at in 0..issued.size {
+      decides(issued, fingerprint, at) and issued[at].row.entry == entry
+    }
+  } else {
+    entry.outcome == :not_run and entry.note == ""
+  }
+}
+
+spec fn is_tally_of(rows: [Row], seat: Seat, tally: Tally) -> Bool {
+  tally.passed == rows.count(row => row.seat == seat and row.entry.outcome == :passed)
+    and tally.failed == rows.count(row => row.seat == seat and row.entry.outcome == :failed)
+    and tally.to_run == rows.count(row => row.seat == seat and row.entry.outcome == :not_run)
+}
+
+// If the carried results are issued in a new folder and taken back, each script has the same entry,
+// and none is left over.
+pub proof fn carrying_changes_nothing(issued: [Script], present: [Script], reissued: [Script]) {
+  require reissued.size == present.size
+  require every at, script in reissued {
+    script.fingerprint == present[at].fingerprint and script.row == carry(issued, present).rows[at]
+  }
+
+  claim carry(reissued, present).rows == carry(issued, present).rows
+  claim carry(reissued, present).uncounted.size == 0
 }

@@ -67,6 +67,14 @@ pub fn Scheme.bank(self, name: Str) -> read Bank {
 
 // Each bank on each side that it plays, in the order that they're declared.
 pub fn Scheme.seats(self) -> List<Seat> {
+  claim every name, bank in @banks {
+    every side in bank.sides { result.has(Seat { side, bank: name }) }
+  }
+
+  claim every seat in result {
+    @banks.get(seat.bank) is some(bank) and bank.sides.has(seat.side)
+  }
+
   var seats = List<Seat>()
   for name, bank in @banks {
     for side in bank.sides { seats.push(Seat { side, bank: name }) }

@@ -25,12 +25,30 @@ pub data Row { test: Text, seat: Seat, entry: Entry = Entry {} }
 
 // The rows of a new sheet, by test and then in the order of the sides.
 pub fn blank(scheme: Scheme, suites: [Suite]) -> List<Row> {
+  // No bank's script is left off, since the bank could then be certified without it.
+  claim every suite in suites { has_rows(result, scheme, suite, suite.walks.size) }
+
   var rows = List<Row>()
-  for suite in suites {
-    seats = scheme.sides.flat_map(side => suite.lineup.filter(seat => seat.side == side))
-    for at in 0..suite.walks.size {
-      for seat in seats { rows.push(Row { test: suite.test_name(at), seat }) }
+  for done, suite in suites {
+    invariant every earlier in suites[..done] {
+      has_rows(rows, scheme, earlier, earlier.walks.size)
     }
+
+    rows.append(blank_for(scheme, suite))
+  }
+
+  rows
+}
+
+fn blank_for(scheme: Scheme, suite: Suite) -> List<Row> {
+  claim has_rows(result, scheme, suite, suite.walks.size)
+
+  seats = scheme.sides.flat_map(side => suite.lineup.filter(seat => seat.side == side))
+  var rows = List<Row>()
+  for at in 0..suite.walks.size {
+    invariant has_rows(rows, scheme, suite, at)
+
+    rows.append(seats.map(seat => Row { test: suite.test_name(at), seat }))
   }
 
   rows
@@ -95,4 +113,13 @@ fn next_cells(edit reader: csv.Reader) -> List<Text>? {
 // A row may have several lines, and this names its first.
 fn mistake(reader: csv.Reader, take message: Text) -> Mistake {
   Mistake { line: reader.line, message }
+}
+
+// Whether each bank has a blank row for each of the suite's first `count` tests.
+spec fn has_rows(rows: [Row], scheme: Scheme, suite: Suite, count: Size) -> Bool {
+  every at in 0..count {
+    every seat in suite.lineup {
+      if scheme.sides.has(seat.side) { rows.has(Row { test: suite.test_name(at), seat }) }
+    }
+  }
 }
