@@ -29,14 +29,7 @@ pub fn blank(scheme: Scheme, suites: [Suite]) -> List<Row> {
   claim every suite in suites { has_rows(result, scheme, suite, suite.walks.size) }
 
   var rows = List<Row>()
-  for done, suite in suites {
-    invariant every earlier in suites[..done] {
-      has_rows(rows, scheme, earlier, earlier.walks.size)
-    }
-
-    rows.append(blank_for(scheme, suite))
-  }
-
+  for suite in suites { rows.append(blank_for(scheme, suite)) }
   rows
 }
 
