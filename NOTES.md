@@ -54,7 +54,8 @@ None.
   replaced by a new one, without its group or access list.
 - A run that's killed or interrupted leaves `.partial-tree-of-NAME` beside the output folder, until
   the next run that writes that folder.
-- The new folder of a next round can't be inside the folder of results, by rule 12. That exits with 3.
+- The next round's folder can't be inside the folder of results, by rule 12, so `--results .` needs
+  an `--out` such as `../next`. The refusal exits with 3.
 - A sheet's rows are matched to scripts by planning as-issued.txt again. So a version of the program
   that chose or numbered tests differently would misread the sheets that are already out.
 - Of several scripts that are the same, "the first" goes by test number, and not by the sheet's rows.
@@ -63,7 +64,8 @@ None.
   around a cell is ignored, and a row whose cells are all empty is blank.
 - A quotation mark within an unquoted cell is part of it. One that's never closed, or text after a
   closing one, is a mistake, since it could swallow the rows below.
-- A sheet that isn't UTF-8 can't be read.
+- A sheet that isn't UTF-8 can't be read, and nor can either of the two files if it's a link that
+  leads out of its folder.
 - A note that a spreadsheet would run as a formula is written with a `'`, as in coverage.csv, and
   such a mark is dropped when a sheet is read.
-- A mark that changes the direction of text prints as a space in a note, as a control character does.
+- In a note, a mark that changes the direction of text prints as a space, like a control character.
