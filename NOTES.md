@@ -58,7 +58,7 @@ None.
   an `--out` such as `../next`. The refusal exits with 3.
 - A sheet's rows are matched to scripts by planning as-issued.txt again. So a version of the program
   that chose or numbered tests differently would misread the sheets that are already out.
-- Of several scripts that are the same, "the first" goes by test number, and not by the sheet's rows.
+- Of several scripts that are the same, "the first" goes by test number, not by the sheet's rows.
 - A test's number that's typed into a sample or a check is ordinary text when scripts are compared.
 - A sheet's header, tests and banks have to be in the letter case that was issued. Any white space
   around a cell is ignored, and a row whose cells are all empty is blank.

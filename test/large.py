@@ -57,8 +57,9 @@ for event in ["b sends ok to a", "a sends ok to b, dropped", "a resends pay to b
     assert seconds < 4 * usual, f"`{event}` took {seconds:.1f} s, and new messages {usual:.1f} s"
 
 # A sheet of 50,000 rows, whose scripts all differ or are all the same. A new bank renumbers them.
-distinct = [line for n in range(50_000) for line in ["s0 -> end: a sends pay to b", f"check a: {n}"]]
-for lines, counts in [(distinct, "49,999 1"), (["s0 -> end: a sends pay to b"] * 50_000, "0 50,000")]:
+payment = "s0 -> end: a sends pay to b"
+distinct = [line for n in range(50_000) for line in [payment, f"check a: {n}"]]
+for lines, counts in [(distinct, "49,999 1"), ([payment] * 50_000, "0 50,000")]:
     os.makedirs("round", exist_ok=True)
     with open("round/as-issued.txt", "w") as file:
         file.write("\n".join(HEAD + ["bank Elm plays a"] + lines))
