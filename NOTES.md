@@ -1,7 +1,10 @@
 # Notes
 
 ## Open questions
-None.
+- With `--remaining`, should a bank get a script that it has passed, if its partner in that paired
+  test still has to pass? The ticket leaves every passed script out. But the partner would then wait
+  for messages that nobody sends, or for a step that nobody takes, against rules 4 and 1. So for now
+  it's written, and counted in `Bank scripts written`, unless the bank only waits in that test.
 
 ## Rules that must always hold
 1. Every test can really happen: it begins at the start, follows transitions and ends at a finish.
@@ -23,6 +26,8 @@ None.
 11. No pass or fail vanishes silently: its script is still in the description, or it's listed as no
     longer counted.
 12. Carrying results to a new folder changes no standing, and leaves the old folder untouched.
+13. `--remaining` leaves out no script that a bank has still to pass.
+14. Each file that `--remaining` writes is, byte for byte, what it would be without the option.
 
 ## Other rules
 - A transition that no bank supports is listed with the reason, and isn't scripted.
@@ -69,3 +74,4 @@ None.
 - A note that a spreadsheet would run as a formula is written with a `'`, as in coverage.csv, and
   such a mark is dropped when a sheet is read.
 - In a note, a mark that changes the direction of text prints as a space, like a control character.
+- `--remaining` without both `--results` and `--out` is refused before any file is read.
