@@ -23,6 +23,8 @@ pub data Entry { outcome: Outcome = :not_run, note: Text = "" }
 
 pub data Row { test: Text, seat: Seat, entry: Entry = Entry {} }
 
+pub fn Row.is_to_pass(self) -> Bool { @entry.outcome != :passed }
+
 // The rows of a new sheet, by test and then in the order of the sides.
 pub fn blank(scheme: Scheme, suites: [Suite]) -> List<Row> {
   // No bank's script is left off, since the bank could then be certified without it.

@@ -14,7 +14,7 @@ pub fn write(scheme: Scheme, carried: Carried) -> Text {
     tally.standing().wording,
   ])
 
-  to_pass: List<List<Text>> = carried.rows.filter(row => row.entry.outcome != :passed).map(row => [
+  to_pass: List<List<Text>> = carried.rows.filter(row => row.is_to_pass()).map(row => [
     row.test,
     row.seat.wording(),
     if row.entry.outcome == :failed { "failed" } else { "not run" },
