@@ -1,6 +1,7 @@
 // Lays out the files of a run. Each player's folder has all that the player needs.
 import ./plan { Suite, Test }
 import ./references
+import ./remaining { ToPass }
 import ./report
 import ./samples
 import ./scheme { Scheme }
@@ -9,13 +10,15 @@ import ./sheet { Row }
 import ./walks
 
 // Passes `save` each file's path and text, one at a time, since together they can be large.
+// Given `to_pass`, it saves only the scripts that those need. Returns how many are for banks.
 pub fn each_file<E>(
   description: Str,
   scheme: Scheme,
   suites: [Suite],
   rows: [Row],
+  to_pass: ToPass?,
   save: fn(Str, Str) fails E,
-) {
+) -> Int {
   proved require references.are_all_met(scheme)
   proved require every suite in suites { plan.is_sound(scheme, suite) }
 
@@ -23,24 +26,36 @@ pub fn each_file<E>(
   save("coverage.csv", report.spreadsheet(scheme, suites))
   save(sheet.description_name, description)
   save(sheet.file_name, sheet.write(rows))
+  var bank_scripts = 0
   for suite in suites {
     unique = walks.unique_edges(suite.walks)
     for at in 0..suite.walks.size {
       test = suite.test_at(at, scheme, unique)
-      for path, text in files_of(scheme, test) { save(path, text) }
+      sides = if to_pass is some(due) {
+        remaining.sides_to_write(scheme, test, due)
+      } else {
+        scheme.sides
+      }
+
+      if sides.is_empty() { continue }
+      for path, text in files_of(scheme, test, sides) { save(path, text) }
+      bank_scripts += sides.count(side => test.bank(side) is not none)
     }
   }
+
+  bank_scripts
 }
 
+// The scripts of these sides, and every sample, since a side that's left out only waits.
 // A player who has both ends of a message gets its sample once, since a path is a key here.
-fn files_of(scheme: Scheme, test: Test) -> Map<Text, Text> {
+fn files_of(scheme: Scheme, test: Test, sides: [Text]) -> Map<Text, Text> {
   proved require references.are_all_met(scheme)
   proved require test.can_happen(scheme)
 
   proof references.are_met_on_the_way(scheme, test.steps)
   messages = samples.for_test(scheme, test)
   var files = Map<Text, Text>()
-  for side in scheme.sides {
+  for side in sides {
     files["{folder_of(test, side)}/{test.name}-{side}.txt"] =
       scripts.write(scheme, test, messages, side)
   }

@@ -16,7 +16,7 @@ fn files_for(description: Str) -> Files {
   scheme = parse(description)
   suites = plan.plan(scheme)
   var files: Files = Map()
-  each_file(description, scheme, suites, sheet.blank(scheme, suites), (path, text) => {
+  _ = each_file(description, scheme, suites, sheet.blank(scheme, suites), none, (path, text) => {
     expect not files.has(path)
     files[path] = text
   })

@@ -1,4 +1,4 @@
-// paycert FILE [--results FOLDER] [--out FOLDER]
+// paycert FILE [--results FOLDER] [--out FOLDER] [--remaining]
 //
 // Reads the description of a payment, and reports or writes the tests that certify each bank.
 // Given the results of those tests, it says who is certified.
@@ -12,6 +12,7 @@ import ./bundle
 import ./parse { Mistake }
 import ./plan { Suite }
 import ./references
+import ./remaining { ToPass }
 import ./report
 import ./results { Carried, Script }
 import ./scheme { Scheme }
@@ -23,7 +24,10 @@ data Options {
   file: cli.File,      // the description of the payment and the banks
   out: cli.File?,      // write the scripts to this folder, which has to be new or empty
   results: cli.File?,  // say who is certified, by the results.csv in this folder
+  remaining: Bool,     // with --results and --out, write only the tests that are still to pass
 }
+  where not remaining or (results is not none and out is not none),
+    "--remaining needs both --results and --out"
 
 Options is cli.Cli {
   file as "FILE", out as "-o --out FOLDER", results as "--results FOLDER"
@@ -50,7 +54,15 @@ fn read_issued(folder: Path) -> List<Script> {
 
 // The folder appears whole or not at all. One that has files is refused, since adding to it could
 // leave a bank with a stale script, and replacing it could lose someone's test results.
-fn save_bundle(folder: Path, description: Str, scheme: Scheme, suites: [Suite], rows: [Row]) {
+// Returns how many scripts are in the banks' folders.
+fn save_bundle(
+  folder: Path,
+  description: Str,
+  scheme: Scheme,
+  suites: [Suite],
+  rows: [Row],
+  to_pass: ToPass?,
+) -> Int {
   proved require references.are_all_met(scheme)
   proved require every suite in suites { plan.is_sound(scheme, suite) }
 
@@ -61,11 +73,14 @@ fn save_bundle(folder: Path, description: Str, scheme: Scheme, suites: [Suite], 
     allow_empty_target: true,
   }
 
+  var bank_scripts = 0
   file_trees.save_tree_with(folder, options, (edit tree) => {
-    bundle.each_file(description, scheme, suites, rows, (path, text) => {
+    bank_scripts = bundle.each_file(description, scheme, suites, rows, to_pass, (path, text) => {
       tree.add_file(path, add => add(text))
     })
   })
+
+  bank_scripts
 }
 
 // The new folder is renamed into place, so its path has to end in a name that isn't a link's.
@@ -129,6 +144,7 @@ fn main() -> u8 {
     carried = results.carry(issued, present)
   }
 
+  var last_lines = ""
   if options.out is some(folder) {
     if options.results is some(earlier)
         and why_not_apart(folder.path(), earlier.path()) is some(why) {
@@ -136,13 +152,18 @@ fn main() -> u8 {
     }
 
     rows = if carried is some(counted) { counted.rows } else { sheet.blank(scheme, suites) }
-    save_bundle(folder.path(), text, scheme, suites, rows) catch e {
+    to_pass = if options.remaining { some(remaining.to_pass(rows)) } else { none }
+    written = save_bundle(folder.path(), text, scheme, suites, rows, to_pass) catch e {
       return report_error(3, "can't write {folder.text()}: {why_not_saved(folder.path(), e)}")
+    }
+
+    if options.remaining {
+      last_lines = "\nBank scripts written: {written.with_commas()} of {rows.size.with_commas()}\n"
     }
   }
 
   printed = if carried is some(counted) {
-    standings.write(scheme, counted)
+    standings.write(scheme, counted) + last_lines
   } else if options.out is not none {
     report.summary(scheme, suites)
   } else {

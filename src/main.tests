@@ -753,3 +753,178 @@ test "the next round can't be written in the folder of results" with scenarios {
     expect run_command("in --results {earlier} --out r1-next").exit_code == 0
   })
 }
+
+// Sending only what's still to pass.
+
+const retries = """
+  title Credit transfer
+  sides sender, switch
+  features recall
+
+  bank Alder plays sender
+    supports recall
+  bank Birch plays sender
+
+  start new
+  states sent, lost, waiting
+  finish settled, returned
+
+  message transfer
+  message status
+    | <Status id="$\{id}" about="$\{id of transfer}" to="$\{to}"/>
+  message recall
+
+  new -> sent: sender sends transfer to switch
+  new -> lost: sender sends transfer to switch, dropped
+  lost -> waiting: sender times out after 20s
+  waiting -> sent: sender resends transfer to switch
+  sent -> settled: switch sends status to sender
+    check sender: the payer is debited exactly once
+  settled -> returned: sender sends recall to switch
+    needs recall
+
+  """
+
+// Writes r2 with --remaining, and checks the report and each file against a run without it.
+// Returns the scripts that were written.
+fn write_remaining(count: Str) -> List<Text> {
+  full = run_command("in --results r1 --out full")
+  expect run_command("in --results r1 --out r2 --remaining")
+    == CommandResult { stdout: "{full.stdout}\nBank scripts written: {count}\n" }
+
+  written = contents_of("r2")
+  for (name, text) in written { expect text == read_file("full/{name}") }
+  written.map(file => file.0).filter(name => name.contains("/T") and not name.contains("messages/"))
+}
+
+const four_files: List<Text> = ["as-issued.txt", "coverage.csv", "coverage.txt", "results.csv"]
+
+test "--remaining writes just the test that's still to pass" with scenarios {
+  standings = """
+    Credit transfer
+    1 of 2 certified
+
+      Bank             Passed  Failed  To run  Standing
+      Alder as sender  2       0       0       certified
+      Birch as sender  1       1       0       failed
+
+    Still to pass
+      Test  Bank             Why     Note
+      T003  Birch as sender  failed  debited twice
+
+    """
+  with_tool(() => {
+    write_file("in", retries)
+    write_round(
+      retries,
+      "T001,Alder as sender,pass,\nT002,Alder as sender,pass,log 17\n"
+        + "T003,Birch as sender,fail,debited twice\nT004,Birch as sender,pass,\n",
+    )
+    _ = write_remaining("1 of 4")
+    expect contents_of("r2").map(file => file.0).filter(name => not four_files.has(name)) == [
+      "banks",
+      "banks/Birch",
+      "banks/Birch/T003-sender.txt",
+      "banks/Birch/messages",
+      "banks/Birch/messages/T003-M01-transfer.json",
+      "banks/Birch/messages/T003-M02-status.xml",
+      "simulator",
+      "simulator/T003-switch.txt",
+      "simulator/messages",
+      "simulator/messages/T003-M01-transfer.json",
+      "simulator/messages/T003-M02-status.xml",
+    ]
+    expect run_command("in --results r1") == CommandResult { stdout: standings }
+    expect run_command("in --results r2") == CommandResult { stdout: standings }
+  })
+}
+
+const all_passed = """
+  T001,Alder as sender,pass,
+  T002,Alder as sender,pass,log 17
+  T003,Birch as sender,pass,
+  T004,Birch as sender,pass,
+  """
+
+test "with nothing left to pass, --remaining writes just four files" with scenarios {
+  with_tool(() => {
+    write_file("in", retries)
+    write_round(retries, all_passed)
+    _ = write_remaining("0 of 4")
+    expect contents_of("r2").map(file => file.0) == four_files
+  })
+}
+
+test "--remaining gives a bank only the side that it has still to pass" with scenarios {
+  with_tool(() => {
+    write_file("in", retries.replace("Alder plays sender", "Alder plays switch, sender"))
+    write_round(retries, all_passed)
+    expect write_remaining("2 of 6") == [
+      "banks/Alder/T001-switch.txt",
+      "banks/Alder/T002-switch.txt",
+      "simulator/T001-sender.txt",
+      "simulator/T002-sender.txt",
+    ]
+  })
+}
+
+test "--remaining writes a changed script and one with no row, by their numbers" with scenarios {
+  with_tool(() => {
+    write_file("in", "{retries}  check sender: the payer is credited\n")
+    write_round(retries, all_passed.replace("T004,Birch as sender,pass,", ""))
+    expect write_remaining("2 of 4") == [
+      "banks/Alder/T001-sender.txt",
+      "banks/Birch/T004-sender.txt",
+      "simulator/T001-switch.txt",
+      "simulator/T004-switch.txt",
+    ]
+  })
+}
+
+test "--remaining keeps the counterpart of a paired script, though it has passed" with scenarios {
+  receiver = each("Birch", "Alder")
+  pairing = paired
+    .replace("Alder plays sender", "Alder plays sender, receiver")
+    .replace("pair Birch", "pair {receiver}")
+  with_tool(() => {
+    write_file("in", pairing)
+    expect run_command("in --out r1").exit_code == 0
+    blank = read_file("r1/results.csv") else ""
+    write_file(
+      "r1/results.csv",
+      blank
+        .replace(",,", ",pass,")
+        .replace("T007,{receiver} as receiver,pass", "T007,{receiver} as receiver,fail"),
+    )
+    expect Set.of(write_remaining("2 of 10"))
+      == Set.of(["banks/Alder/T007-sender.txt", "banks/{receiver}/T007-receiver.txt"])
+  })
+}
+
+test "--remaining needs both --results and --out" with scenarios {
+  arguments = each("in", "in --out r2", "in --results r1", "missing --out r2")
+  with_tool(() => {
+    write_file("in", retries)
+    write_round(retries, all_passed)
+    before = contents_of(".")
+    expect run_command("{arguments} --remaining") == CommandResult {
+      exit_code: 2,
+      stderr: "paycert: --remaining needs both --results and --out (see --help)\n",
+    }
+
+    expect contents_of(".") == before
+  })
+}
+
+test "--remaining changes no other refusal" with scenarios {
+  (result, out, exit_code) = each(("passed", "r2", 1), ("pass", "r1/next", 3), ("pass", "in", 3))
+  with_tool(() => {
+    write_file("in", retries)
+    write_round(retries, all_passed.replace("4,Birch as sender,pass", "4,Birch as sender,{result}"))
+    before = contents_of(".")
+    refusal = run_command("in --results r1 --out {out} --remaining")
+    expect refusal.exit_code == exit_code and refusal.stdout == ""
+    expect refusal == run_command("in --results r1 --out {out}")
+    expect contents_of(".") == before
+  })
+}

@@ -13,11 +13,12 @@ fn files_for(description: Str, rows: List<Row>? = none) -> Files {
   scheme = parse(description)
   suites = plan.plan(scheme)
   var files: Files = Map()
-  bundle.each_file(
+  _ = bundle.each_file(
     description,
     scheme,
     suites,
     rows else sheet.blank(scheme, suites),
+    none,
     (path, text) => { files[path] = text },
   )
 
