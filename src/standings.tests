@@ -5,6 +5,7 @@ import ./bundle
 import ./cases { Case, Side }
 import ./parse { parse }
 import ./plan
+import ./remaining
 import ./sheet { Row }
 
 type Files = Map<Text, Text>
@@ -204,4 +205,86 @@ test "results count as they would if the scripts were compared by hand" (
 
   // Carrying the results changes no standing.
   expect printed_rows(description, take_back(description, second)) == rows
+}
+
+// The files of a round with --remaining, and how many bank scripts it says that it wrote.
+fn remaining_files(description: Str, rows: [Row]) -> (Files, Int) {
+  scheme = parse(description)
+  var files: Files = Map()
+  count = bundle.each_file(
+    description,
+    scheme,
+    plan.plan(scheme),
+    rows,
+    remaining.to_pass(rows),
+    (path, text) => { files[path] = text },
+  )
+
+  (files, count)
+}
+
+// A numbered step of a script, as its words after the number.
+fn steps_of(script: Str) -> List<List<Text>> {
+  script.lines()
+    .filter(line => line.get(0)?.is_digit() == true)
+    .map(line => { line.words().list()[1..].map(word => Text(word)) })
+}
+
+fn is_script(path: Str) -> Bool { path.contains("/T") and not path.contains("/messages/") }
+
+// The whole round's folder, weeded by hand.
+fn weeded(whole: Files) -> Files {
+  to_pass = lines_in(whole).filter(line => line.result != "pass")
+  var kept: Files = Map()
+  for path, text in whole {
+    if not path.contains("/") { kept[path] = text }
+    if not is_script(path) { continue }
+
+    (folder, name) = path.cut_last('/')
+    is_to_run = to_pass.any(line => path.contains("/{line.test}-"))
+    is_listed = to_pass.any(line => {
+      line.bank.words().list() is [bank, _, side]
+        and (folder, name) == ("banks/{bank}", "{line.test}-{side}.txt")
+    })
+
+    is_counterpart = folder == "simulator" or steps_of(text).any(step => step[0] != "WAIT")
+    if not (is_listed or (is_to_run and is_counterpart)) { continue }
+
+    kept[path] = text
+    for line in text.lines() {
+      ["Id", _, "as", "in", sample] = line.words().list() else continue
+      kept["{folder}/{sample}"] = whole.get("{folder}/{sample}") else panic("no sample {sample}")
+    }
+  }
+
+  kept
+}
+
+// Rules 1 and 4 of NOTES.md: someone takes each step, and each message has both of its ends.
+fn expect_can_be_run(files: Files, test: Str) {
+  scripts = files.filter_map((path, text) => {
+    if is_script(path) and path.contains("/{test}-") { some(steps_of(text)) } else { none }
+  })
+
+  for at in 0..scripts[0].size {
+    orders = scripts.map(steps => steps[at][0]).filter(order => order != "WAIT").sorted().join(" ")
+    expect orders is "RECEIVE SEND" | "DROP SEND" | "TIME" | "DO"
+  }
+}
+
+test "--remaining gives the folder that weeding by hand would, and its tests can be run" (
+  drawn: Case,
+  marks: List<Mark>,
+) {
+  description = describe(drawn.mended(), "First", :hub)
+  var first = files_for(description)
+  first["results.csv"] = filled_in(lines_in(first), marks, is_reversed: true)
+  rows = take_back(description, first).rows
+  whole = files_for(description, rows)
+  (files, count) = remaining_files(description, rows)
+  expect files == weeded(whole)
+  expect count == files.count((path, _) => path.starts_with("banks/") and is_script(path))
+  for line in lines_in(whole) {
+    if line.result != "pass" { expect_can_be_run(files, line.test) }
+  }
 }
