@@ -72,3 +72,17 @@ for lines, counts in [(distinct, "49,999 1"), ([payment] * 50_000, "0 50,000")]:
     assert seconds < 10, f"a sheet of 50,000 rows took {seconds:.0f} s"
     assert " ".join(report[6].split()) == f"Elm as a {counts} 0 failed"
     assert report[-1].split() == "T150000 Elm as a failed late".split()
+
+# With --remaining, 1,000 of 50,000 scripts are written.
+with open("round/as-issued.txt", "w") as file:
+    file.write("\n".join(HEAD + distinct))
+with open("round/results.csv", "w") as file:
+    file.write("test,bank,result,note\n")
+    file.writelines(f"T{n:03},Ash as a,pass,\n" for n in range(1, 50_001) if n % 50)
+before = resource.getrusage(resource.RUSAGE_CHILDREN).ru_utime
+report = run(distinct, "--results", "round", "--out", "next", "--remaining")
+seconds = resource.getrusage(resource.RUSAGE_CHILDREN).ru_utime - before
+assert seconds < 10, f"--remaining took {seconds:.0f} s for 50,000 rows"
+assert report[-1] == "Bank scripts written: 1,000 of 50,000"
+assert set(os.listdir("next/banks/Ash")) == {"messages"} | {
+    f"T{n:03}-a.txt" for n in range(50, 50_001, 50)}

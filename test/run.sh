@@ -72,6 +72,12 @@ head -n 9 out > standings
 expect_exit 0 "$PROGRAM" edited --results second
 head -n 9 out | diff - standings
 
+# Just one of its scripts is still to run, and each file that's written is as in the whole round.
+expect_exit 0 "$PROGRAM" edited --results scripts --out weeded --remaining
+expect_text out 'Bank scripts written: 1 of 46'
+test "$(ls weeded/banks)" = Birch
+test -z "$(diff -r weeded second | grep -v '^Only in second')"
+
 ln -s scripts earlier
 expect_exit 3 "$PROGRAM" edited --results scripts --out earlier/third
 expect_text err 'the folder of results has to stay as it is'
