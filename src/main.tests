@@ -901,6 +901,28 @@ test "--remaining keeps the counterpart of a paired script, though it has passed
   })
 }
 
+test "--remaining gives no folder to a partner that has passed and only waits" with scenarios {
+  pairing = """
+    sides sender, switch, receiver
+    bank Alder plays sender
+    bank Birch plays receiver
+    pair Alder as sender, Birch as receiver
+    start new
+    finish done
+    message transfer
+    new -> done: sender sends transfer to switch
+    """
+  with_tool(() => {
+    write_file("in", pairing)
+    write_round(
+      pairing,
+      "T001,Alder as sender,pass,\nT002,Birch as receiver,pass,\nT003,Birch as receiver,pass,\n",
+    )
+    expect write_remaining("1 of 4") == ["banks/Alder/T003-sender.txt", "simulator/T003-switch.txt"]
+    expect io.list_names("r2/banks") == ["Alder"]
+  })
+}
+
 test "--remaining needs both --results and --out" with scenarios {
   arguments = each("in", "in --out r2", "in --results r1", "missing --out r2")
   with_tool(() => {

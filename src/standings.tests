@@ -276,9 +276,12 @@ test "--remaining gives the folder that weeding by hand would, and its tests can
   drawn: Case,
   marks: List<Mark>,
 ) {
-  description = describe(drawn.mended(), "First", :hub)
+  // Every side takes part in the opening, so only without it can a bank do nothing but wait.
+  case = Case { ..drawn, skips_opening: each(false, true) }.mended()
+  description = describe(case, "First", :hub)
   var first = files_for(description)
-  first["results.csv"] = filled_in(lines_in(first), marks, is_reversed: true)
+  mixed = marks + [:usual, :failing]
+  first["results.csv"] = filled_in(lines_in(first), mixed, is_reversed: true)
   rows = take_back(description, first).rows
   whole = files_for(description, rows)
   (files, count) = remaining_files(description, rows)
