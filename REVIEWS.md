@@ -50,3 +50,51 @@
    then still shows T001 as failed, with the old note, and nothing names the twin.
 8. **A bank can be certified by only waiting.** If `s -> e: b does x` is the only transition, a bank
    that plays `a` is certified by a script whose one step is WAIT. NOTES.md has this as a rule.
+
+## 2027-01-08, a second review of the same code
+
+**No bug found.** This looked where the review above didn't. Its eight gaps still stand.
+
+### What was tried, on the built program
+- Quoted ids, on 6,000 random descriptions with drops and duplicates, against a model written from
+  README.md. The 1,500 refusals agreed, and so did each sample in each folder. Of 20,000 quotes,
+  1,900 weren't of the latest message, and in 1,100 the sender knew of none.
+- 100 chains of six rounds, with the example edited and edits undone between them, and results
+  entered only for what `--remaining` sent. Every carried result and note agreed with a model, and
+  so did the numbers certified and no longer counted.
+- 32,000 random graphs. No test was longer than the one transition that it alone covers needs.
+- Folder names that are long, not UTF-8 or full of punctuation, `r1` beside `r10`, each way to spell
+  an option, and a description that's a link out of the folder of results. A user's own folder, file
+  or link named `.partial-tree-of-NAME` was never harmed. A full or closed output exits with 3.
+- Sheets with a byte-order mark before a quote, lone carriage returns or extra columns, and notes of
+  several megabytes. Each was read rightly or refused.
+- 5,000 kinds of message that are each resent, 5,000 features, 300 sides, and a duplicate at each of
+  300 steps, each under 5 s. The example with 1,500 more banks wrote 288,000 files in 7 s. After an
+  interrupted run, the next cleared them in 14 s, as `rm` did, though once it took 68 s.
+
+### For the owner to decide, worst first
+1. **A slip in the description can certify a bank that failed, and `--results` doesn't say what's
+   now untested.** In the example, pass everything but T002, Alder's recall. Mistype
+   `return-sent -> returned` as `return-sent -> return-sent`. The report says `5 of 5 certified`.
+   It lists the fail as no longer counted, as after any edit, but not that two transitions are now
+   in no script. A new transition that leads to no finish gets no mention at all. They're listed
+   only in coverage.txt, or by a run without `--results`. Should the standings show "In no script"?
+2. **A retried payment is never tested through to settlement in the example.** Every test that
+   takes `unsent -> submitted` ends in `rejected`, as T008 does. So no bank is checked for debiting
+   the payer exactly once after a retry. Every transition is covered, as SPEC.md asks, and NOTES.md
+   prefers short tests. Should an engineer be able to ask for a particular walk?
+3. **Of two `--results`, the first is ignored with no warning.** With a fail in `late` and passes
+   in `round1`, `--results late --results round1` says `5 of 5 certified`. Someone with two sheets
+   could expect both to count. Should a repeated option be refused?
+4. **A `#` after a `check` or a `does` isn't a comment, and goes to the banks.** Add
+   `# Birch got this wrong` to the end of the check that the payer is debited exactly once. Alder's
+   script has those words, and both senders stop being certified. README.md has only whole lines as
+   comments, but nothing warns of this.
+5. **A lone carriage return or U+2028 in a comment hides the line after it,** though some editors
+   show two lines. Put `  # only if licensed` above `  needs recall`, with just a carriage return
+   between them. Birch and Cedar get recall tests, with no warning. Outside a comment it's refused.
+6. **A note with no result isn't carried or listed when its script changes.** Give T001 just the
+   note `booked for Monday`, and change `125.00`. The note is only in the old folder. Rule 11 of
+   NOTES.md covers just passes and fails.
+7. **`--out "$PWD"` in an empty folder succeeds, but `ls` there shows nothing.** The folder was
+   replaced, so the shell has to enter it again. `--out .` is refused.
