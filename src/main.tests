@@ -950,3 +950,50 @@ test "--remaining changes no other refusal" with scenarios {
     expect contents_of(".") == before
   })
 }
+
+// Telling which round a sheet is from.
+
+const amounts = """
+  title Credit transfer
+  sides sender, switch
+  features recall
+  bank Alder plays sender
+    supports recall
+  start new
+  states sent, asked
+  finish settled, rejected, returned
+  message transfer
+    | <Transfer id="$\{id}" amount="125.00"/>
+  message yes
+  message no
+  message recall
+  new -> sent: sender sends transfer to switch
+  sent -> settled: switch sends yes to sender
+  sent -> rejected: switch sends no to sender
+  settled -> asked: sender sends recall to switch
+    needs recall
+  asked -> returned: switch sends yes to sender
+
+  """
+
+// The folder's blank sheet, with a pass on every row.
+fn passed_sheet(folder: Str) -> Text {
+  (read_file("{folder}/results.csv") else panic("no sheet")).replace(",,", ",pass,")
+}
+
+const not_issued =
+  "this sheet wasn't issued with this as-issued.txt, " + "so its results may be for other scripts"
+
+test "an old sheet in a new round's folder is refused" with scenarios {
+  with_tool(() => {
+    write_file("in", amounts)
+    expect run_command("in --out r1").exit_code == 0
+    write_file("in", amounts.replace("125.00", "999.00"))
+    expect run_command("in --out r2").exit_code == 0
+    write_file("r2/results.csv", passed_sheet("r1"))
+    before = contents_of(".")
+    expect run_command("in --results r2{each("", " --out r3", " --out r3 --remaining")}")
+      == CommandResult { exit_code: 1, stderr: "paycert: r2/results.csv:1: {not_issued}\n" }
+    expect contents_of(".") == before
+  })
+}
