@@ -997,3 +997,56 @@ test "an old sheet in a new round's folder is refused" with scenarios {
     expect contents_of(".") == before
   })
 }
+
+// What the engineer may change between rounds. Only the first three change a script.
+table Edit | before: Str  | after: Str {
+  amount   | "125"        | "1125"
+  check    | "  needs"    | "  check sender: it's logged\n  needs"
+  feature  | "  supports" | "  # supports"
+  title    | "Credit"     | "New Credit"
+  comment  | "start"      | "# Later\nstart"
+  space    | "start"      | " start"
+  windows  | "\n"         | "\r\n"
+}
+
+type Edits = List<Edit> where it.size <= 2
+
+fn edited(original: Str, edits: Edits) -> Text {
+  var text = Text(original)
+  for change in edits {
+    text = text.replace("\r", "").replace(change.before, change.after)
+  }
+
+  text
+}
+
+test "a sheet, blank or carried, counts just beside the description that it was issued with" (
+  edits: [Edits; 2],
+  note: Text,
+  has_mark: Bool,
+) with scenarios {
+  mark = if has_mark { "\u{feff}" } else { "" }
+  first = "{mark}{edited(amounts, edits[0])}"
+  second = edited(first, edits[1])
+  with_tool(() => {
+    write_file("in", first)
+    expect run_command("in --out r1").exit_code == 0
+    entered_note = ",pass,\"{note.replace("\"", "\"\"")}\""
+    write_file("r1/results.csv", passed_sheet("r1").replace(",pass,", entered_note))
+    write_file("in", second)
+    expect run_command("in --results r1 --out r2").exit_code == 0
+    expect run_command("in --results r2").exit_code == 0
+
+    is_same = first.replace("\r", "") == second.replace("\r", "")
+    for (sheet_from, description_from) in [("r1", "r2"), ("r2", "r1")] {
+      write_file("mixed/results.csv", read_file("{sheet_from}/results.csv") else "")
+      write_file("mixed/as-issued.txt", read_file("{description_from}/as-issued.txt") else "")
+      expect run_command("in --results mixed")
+        == if is_same {
+          run_command("in --results {sheet_from}")
+        } else {
+          CommandResult { exit_code: 1, stderr: "paycert: mixed/results.csv:1: {not_issued}\n" }
+        }
+    }
+  })
+}
