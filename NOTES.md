@@ -28,6 +28,8 @@
 12. Carrying results to a new folder changes no standing, and leaves the old folder untouched.
 13. `--remaining` leaves out no script that a bank has still to pass.
 14. Each file that `--remaining` writes is, byte for byte, what it would be without the option.
+15. No result counts from a sheet whose code isn't that of the as-issued.txt beside it, and every
+    sheet that the program writes is accepted in its own folder.
 
 ## Other rules
 - A transition that no bank supports is listed with the reason, and isn't scripted.
@@ -65,8 +67,9 @@
   that chose or numbered tests differently would misread the sheets that are already out.
 - Of several scripts that are the same, "the first" goes by test number, not by the sheet's rows.
 - A test's number that's typed into a sample or a check is ordinary text when scripts are compared.
-- A sheet's header, tests and banks have to be in the letter case that was issued. Any white space
-  around a cell is ignored, and a row whose cells are all empty is blank.
+- A sheet's header, code, tests and banks have to be in the letter case that was issued. Any white
+  space around a cell is ignored, and a row whose cells are all empty is blank.
+- A refused sheet isn't told the right code, since typing that in would make any sheet count.
 - A quotation mark within an unquoted cell is part of it. One that's never closed, or text after a
   closing one, is a mistake, since it could swallow the rows below.
 - A sheet that isn't UTF-8 can't be read, and nor can either of the two files if it's a link that

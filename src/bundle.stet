@@ -25,7 +25,7 @@ pub fn each_file<E>(
   save("coverage.txt", report.coverage(scheme, suites))
   save("coverage.csv", report.spreadsheet(scheme, suites))
   save(sheet.description_name, description)
-  save(sheet.file_name, sheet.write(rows))
+  save(sheet.file_name, sheet.write(description, rows))
   var bank_scripts = 0
   for suite in suites {
     unique = walks.unique_edges(suite.walks)

@@ -1,6 +1,8 @@
 // Generates descriptions, and judges the written files by the spec's rules. It reads only their
 // text, as a bank would, and cases.tests works out what to expect without the program's help.
+import codec
 import csv
+import sha256
 import ./cases { Bank, Case, Cast, Event, Exchange, Message, Move, Seat, Side }
 import ./parse { parse }
 
@@ -354,7 +356,8 @@ test "the reports say just what the scripts cover, and why the rest is left out"
 
 test "the sheet has a row for each script in a bank's folder" (drawn: Case) {
   files = files_for(drawn.mended().description())
-  var rows: List<Text> = ["test|bank|result|note"]
+  code = codec.hex(sha256.sha256(files.get("as-issued.txt") else ""))[..12]
+  var rows: List<Text> = ["test|bank|result|note (issue {code})"]
   for test in read_tests(files) {
     for seat in test.cast { rows.push("{test.name}|{cases.name_of([seat])}||") }
   }

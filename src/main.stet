@@ -45,7 +45,7 @@ fn read_issued(folder: Path) -> List<Script> {
   }
 
   suites = plan.plan(scheme)
-  rows = sheet.read(entered, sheet.blank(scheme, suites)) catch mistake {
+  rows = sheet.read(entered, description, sheet.blank(scheme, suites)) catch mistake {
     fail FolderMistake { file_name: sheet.file_name, mistake }
   }
 

@@ -129,7 +129,8 @@ test "the folder has a blank sheet, and an exact copy of the description" with s
     expect run_command("in --out o") == CommandResult { stdout: summary }
     expect read_file("o/as-issued.txt") == exact
     expect read_file("o/results.csv")
-      == "\u{feff}test,bank,result,note\r\nT001,Ash as payer,,\r\nT002,Ash as payer,,\r\n"
+      == "\u{feff}test,bank,result,note (issue cf14701aef04)\r\n"
+        + "T001,Ash as payer,,\r\nT002,Ash as payer,,\r\n"
         + "T003,Elm as payee,,\r\nT004,Elm as payee,,\r\n"
   })
 }
@@ -709,7 +710,8 @@ test "the next round's sheet has the results that still count" with scenarios {
     expect run_command("in --results r2") == CommandResult { stdout: standings }
     expect contents_of("r1") == before
     expect read_file("r2/results.csv")
-      == "\u{feff}test,bank,result,note\r\nT001,Cedar as sender,,\r\nT002,Cedar as sender,,\r\n"
+      == "\u{feff}test,bank,result,note (issue 29b88e43e854)\r\n"
+        + "T001,Cedar as sender,,\r\nT002,Cedar as sender,,\r\n"
         + "T003,Alder as sender,pass,\r\nT004,Alder as sender,pass,log 17\r\n"
         + "T005,Birch as sender,,\r\nT006,Birch as sender,fail,no release\r\n"
 
@@ -998,6 +1000,28 @@ test "an old sheet in a new round's folder is refused" with scenarios {
   })
 }
 
+test "a sheet still counts when as-issued.txt has gained Windows line endings" with scenarios {
+  with_tool(() => {
+    write_file("in", "# Second round\n{amounts}")
+    write_file("r1/as-issued.txt", amounts.replace("\n", "\r\n"))
+    write_file(
+      "r1/results.csv",
+      "\u{feff}test;bank;result;note (issue 1222e7e5e6a7)\r\n"
+        + "T001;Alder as sender;pass;\r\nT002;Alder as sender;pass;\r\n",
+    )
+    expect run_command("in --results r1") == CommandResult {
+      stdout: """
+        Credit transfer
+        1 of 1 certified
+
+          Bank             Passed  Failed  To run  Standing
+          Alder as sender  2       0       0       certified
+
+        """,
+    }
+  })
+}
+
 // What the engineer may change between rounds. Only the first three change a script.
 table Edit | before: Str  | after: Str {
   amount   | "125"        | "1125"
@@ -1041,12 +1065,13 @@ test "a sheet, blank or carried, counts just beside the description that it was 
     for (sheet_from, description_from) in [("r1", "r2"), ("r2", "r1")] {
       write_file("mixed/results.csv", read_file("{sheet_from}/results.csv") else "")
       write_file("mixed/as-issued.txt", read_file("{description_from}/as-issued.txt") else "")
-      expect run_command("in --results mixed")
-        == if is_same {
-          run_command("in --results {sheet_from}")
-        } else {
-          CommandResult { exit_code: 1, stderr: "paycert: mixed/results.csv:1: {not_issued}\n" }
-        }
+      wanted = if is_same {
+        run_command("in --results {sheet_from}")
+      } else {
+        CommandResult { exit_code: 1, stderr: "paycert: mixed/results.csv:1: {not_issued}\n" }
+      }
+
+      expect run_command("in --results mixed") == wanted
     }
   })
 }

@@ -1,5 +1,7 @@
 // The sheet that results are entered on. It has a row for each script that a bank gets.
+import codec
 import csv
+import sha256
 import unicode
 import ./parse { Mistake }
 import ./plan { Suite }
@@ -10,7 +12,14 @@ pub const file_name = "results.csv"
 // The copy of the description that says which script each row is for.
 pub const description_name = "as-issued.txt"
 
-const header: List<Text> = ["test", "bank", "result", "note"]
+// A sheet that has this header has no code, so it's taken on trust.
+const plain_header: List<Text> = ["test", "bank", "result", "note"]
+
+// The code ties a sheet to its description, whichever line endings that's saved with.
+fn header_for(description: Str) -> List<Text> {
+  code = codec.hex(sha256.sha256(description.replace("\r", ""))[..6])
+  ["test", "bank", "result", "note (issue {code})"]
+}
 
 pub table Outcome | cell: Str {
   passed          | "pass"
@@ -49,9 +58,9 @@ fn blank_for(scheme: Scheme, suite: Suite) -> List<Row> {
   rows
 }
 
-pub fn write(rows: [Row]) -> Text {
+pub fn write(description: Str, rows: [Row]) -> Text {
   var sheet = csv.Writer.for_people(',')
-  sheet.write_row(header)
+  sheet.write_row(header_for(description))
   for row in rows {
     sheet.write_row([row.test, row.seat.wording(), row.entry.outcome.cell, row.entry.note])
   }
@@ -59,14 +68,16 @@ pub fn write(rows: [Row]) -> Text {
   "\u{feff}{sheet.take_text()}"  // Excel needs the mark to read UTF-8.
 }
 
-// Returns the rows that were issued, in their own order, with what the sheet has for each.
-pub fn read(text: Str, take issued: List<Row>) -> List<Row> {
+// Returns the rows that were issued with the description, in their own order, with what the sheet
+// has for each.
+pub fn read(text: Str, description: Str, take issued: List<Row>) -> List<Row> {
   separator = separator_of(text)
   leniency = csv.Leniency { quotes: :allow_bare, trim_around_quotes: true, allow_lone_cr: true }
   strict = csv.repair(text, separator, leniency)
   var reader = csv.reader(strict, separator)
-  if next_cells(edit reader) != header {
-    fail mistake(reader, "expected the header `{header.join(",")}`")
+  header = next_cells(edit reader) else []
+  if header != plain_header and header != header_for(description) {
+    fail mistake(reader, why_not_header(header))
   }
 
   var positions = Map<(Text, Text), Size>(), lines = Map<Size, Size>()
@@ -87,6 +98,15 @@ pub fn read(text: Str, take issued: List<Row>) -> List<Row> {
   }
 
   issued
+}
+
+// This never gives the right code, since typing that in would make any sheet count.
+fn why_not_header(cells: [Text]) -> Text {
+  if cells is ["test", "bank", "result", last] and last.starts_with("note (issue") {
+    "this sheet wasn't issued with this {description_name}, so its results may be for other scripts"
+  } else {
+    "expected the header `{plain_header.join(",")}`"
+  }
 }
 
 // The one after the header's first word. Blank rows may come before that.

@@ -1,13 +1,17 @@
+// The SHA-256 of "abc" begins with this code, as FIPS 180 gives it.
+const description = "abc"
+const note_heading = "note (issue ba7816bf8f01)"
+
 const issued: List<Row> = [
   Row { test: "T001", seat: Seat { bank: "Ash", side: "payer" } },
   Row { test: "T002", seat: Seat { bank: "Ash", side: "payer" } },
   Row { test: "T002", seat: Seat { bank: "Elm-2", side: "payee" } },
 ]
 
-fn entries_in(text: Str) -> List<Entry> { read(text, issued).map(row => row.entry) }
+fn entries_in(text: Str) -> List<Entry> { read(text, description, issued).map(row => row.entry) }
 
 test "a missing row has no result or note" {
-  expect read("test,bank,result,note", issued) == issued
+  expect read("test,bank,result,note", description, issued) == issued
 }
 
 test "a note that's typed by hand may have quotes in it" {
@@ -34,7 +38,7 @@ test "a mistake names its row's first line" {
   )
   ending = each("\n", "\r\n")
   text = "test,bank,result,note\nT001,Ash as payer,,\"two\nlines\"\n\n,,,\n{row}\n\n"
-  expect read(text.replace("\n", ending), issued) fails Mistake { line: 6, message }
+  expect read(text.replace("\n", ending), description, issued) fails Mistake { line: 6, message }
 }
 
 test "any other header is a mistake" {
@@ -45,13 +49,29 @@ test "any other header is a mistake" {
     ("test,bank,result", 1),
     ("test,bank,result,note,", 1),
     ("test,bank,note,result", 1),
+    ("test,bank,result,{note_heading},", 1),
+    ("test,bank,outcome,{note_heading}", 1),
     ("test\tbank\tresult\tnote", 1),
     ("test,bank;result;note", 1),
     (";;;\n\ntest;bank;outcome;note", 3),
   )
-  expect read(text, issued) fails Mistake {
+  expect read(text, description, issued) fails Mistake {
     line,
     message: "expected the header `test,bank,result,note`",
+  }
+}
+
+test "the header has the description's code, which carriage returns don't change" {
+  expect write(each("abc", "\ra\r\rbc\r"), []) == "\u{feff}test,bank,result,{note_heading}\r\n"
+}
+
+test "any other code is a mistake on the header's line, before any in a row" {
+  code = each("ba7816bf8f02", "BA7816BF8F01", "ba7816bf8f0", "ba7816bf8f01c", "CODE", "")
+  text = "\n,,,\ntest,bank,result,note (issue {code})\nT009,Ash as payer,pass,"
+  expect read(text.replace(",", each(",", ";")), description, issued) fails Mistake {
+    line: 3,
+    message: "this sheet wasn't issued with this as-issued.txt, "
+      + "so its results may be for other scripts",
   }
 }
 
@@ -79,11 +99,11 @@ fn Drawn.entry(self) -> Entry {
 
 test "a sheet reads back as it was written" (drawn: [Drawn; 3]) {
   rows = List.filled_by(issued.size, at => Row { ..issued[at], entry: drawn[at].entry() })
-  expect read(write(rows), issued) == rows
+  expect read(write(description, rows), description, issued) == rows
 }
 
 test "a note isn't written as a formula" {
-  text = write([Row { ..issued[0], entry: Entry { outcome: :passed, note: "=1+1" } }])
+  text = write(description, [Row { ..issued[0], entry: Entry { outcome: :passed, note: "=1+1" } }])
   expect csv.rows(text, ',')[1] == ["T001", "Ash as payer", "pass", "'=1+1"]
 }
 
@@ -91,6 +111,7 @@ test "a note isn't written as a formula" {
 data Style {
   has_semicolons: Bool,
   has_mark: Bool,
+  has_code: Bool,
   has_blank_rows: Bool,
   quotes_all: Bool,
   pads_inside: Bool,
@@ -116,7 +137,8 @@ fn Style.row(self, cells: [Text]) -> Text { cells.map(cell => @cell(cell)).join(
 test "a sheet reads the same however it's saved" (drawn: [Drawn; 3], style: Style, first: u8) {
   // An apostrophe may be taken for the mark that stops a formula.
   entries = drawn.map(each => Entry { ..each.entry(), note: each.entry().note.replace("'", "x") })
-  var lines: List<Text> = [style.row(["test", "bank", "result", "note"])]
+  last_heading: Text = if style.has_code { note_heading } else { "note" }
+  var lines: List<Text> = [style.row(["test", "bank", "result", last_heading])]
   for step in 0..3 {
     at = (Int(first) + 2 * step) % 3
     word = ["pass", "fail", ""][Int(entries[at].outcome)]

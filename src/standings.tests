@@ -29,7 +29,7 @@ fn files_for(description: Str, rows: List<Row>? = none) -> Files {
 fn scripts_in(description: Str, entered: Str) -> List<results.Script> {
   scheme = parse(description)
   suites = plan.plan(scheme)
-  results.scripts_for(sheet.read(entered, sheet.blank(scheme, suites)), scheme, suites)
+  results.scripts_for(sheet.read(entered, description, sheet.blank(scheme, suites)), scheme, suites)
 }
 
 fn take_back(description: Str, files: Files) -> Carried {

@@ -72,6 +72,12 @@ head -n 9 out > standings
 expect_exit 0 "$PROGRAM" edited --results second
 head -n 9 out | diff - standings
 
+# The first round's sheet doesn't count in the second's folder.
+cp -R second mixed
+cp scripts/results.csv mixed
+expect_exit 1 "$PROGRAM" edited --results mixed
+expect_text err "mixed/results.csv:1: this sheet wasn't issued with this as-issued.txt"
+
 # Just one of its scripts is still to run, and each file that's written is as in the whole round.
 expect_exit 0 "$PROGRAM" edited --results scripts --out weeded --remaining
 expect_text out 'Bank scripts written: 1 of 46'
