@@ -1075,3 +1075,60 @@ test "a sheet, blank or carried, counts just beside the description that it was 
     }
   })
 }
+
+// Listing what's in no script.
+
+test "the standings say which transitions a typo has left in no script" with scenarios {
+  standings = """
+    Credit transfer
+    0 of 1 certified
+
+      Bank             Passed  Failed  To run  Standing
+      Alder as sender  1       0       1       unfinished
+
+    Still to pass
+      Test  Bank             Why      Note
+      T001  Alder as sender  not run
+
+    No longer counted
+      Was   Bank             Result
+      T001  Alder as sender  fail
+
+    In no script
+      No.  Line  Transition                                       Why
+      4    17    settled -> asked: sender sends recall to switch  no finish can be reached after it
+      5    19    asked -> asked: switch sends yes to sender       no finish can be reached after it
+
+    """
+  with_tool(() => {
+    write_file("in", amounts.replace("asked -> returned", "asked -> asked"))
+    write_round(amounts, "T001,Alder as sender,fail,\nT002,Alder as sender,pass,\n")
+    expect run_command("in --results r1") == CommandResult { stdout: standings }
+    expect run_command("in --results r1 --out r2 --remaining")
+      == CommandResult { stdout: "{standings}\nBank scripts written: 1 of 2\n" }
+  })
+}
+
+test "a bank stays certified beside transitions that no bank can take" with scenarios {
+  lacking = amounts.replace("  supports recall\n", "")
+  with_tool(() => {
+    write_file("in", lacking)
+    write_round(lacking, "T001,Alder as sender,pass,\nT002,Alder as sender,pass,\n")
+    why = "no bank has the features for a walk through it"
+    expect run_command("in --results r1") == CommandResult {
+      stdout: """
+        Credit transfer
+        1 of 1 certified
+
+          Bank             Passed  Failed  To run  Standing
+          Alder as sender  2       0       0       certified
+
+        In no script
+          No.  Line  Transition                                       Why
+          4    16    settled -> asked: sender sends recall to switch  {why}
+          5    18    asked -> returned: switch sends yes to sender    {why}
+
+        """,
+    }
+  })
+}
