@@ -120,7 +120,16 @@ fn report_mistake(file: Str, mistake: Mistake) -> u8 {
   report_error(1, "{file}{place}: {mistake.message}")
 }
 
+fn print_report(text: Str) { io.with_stdout(print => print(text)) }
+
 fn main() -> u8 {
+  // Whatever the options are, the report lists what's in no script.
+  claim before print_report(text) {
+    any plan.plan(scheme) returned suites { text.contains(report.untested_section(scheme, suites)) }
+  }
+
+  claim never uses Stdout except [print_report, cli.read, cli.report]
+
   options = cli.read<Options>("paycert") catch e { return cli.report(e) }
   text = io.read_text(options.file.path()) catch e { return report_error(2, "{e}") }
   scheme = parse.parse(text) catch mistake { return report_mistake(options.file.text(), mistake) }
@@ -170,9 +179,7 @@ fn main() -> u8 {
     report.coverage(scheme, suites)
   }
 
-  io.with_stdout(print => print(printed)) catch e {
-    return report_error(3, "the output is incomplete: {e}")
-  }
+  print_report(printed) catch e { return report_error(3, "the output is incomplete: {e}") }
 
   0
 }

@@ -9,9 +9,10 @@ pub fn lineup_name(lineup: Lineup) -> Text { lineup.map(seat => seat.wording()).
 
 // How many tests each lineup has, and the transitions that are in none of them.
 pub fn summary(scheme: Scheme, suites: [Suite]) -> Text {
+  claim result.contains(untested_section(scheme, suites))
+
   total = scheme.transitions.size
-  untested = untested_rows(scheme, suites)
-  covered = (total - untested.size).with_commas()
+  covered = (total - in_no_script(scheme, suites).size).with_commas()
   tests = suites.sum(suite => suite.walks.size).with_noun("test", "tests")
   rows: List<List<Text>> = suites.map(suite => [
     lineup_name(suite.lineup),
@@ -22,15 +23,22 @@ pub fn summary(scheme: Scheme, suites: [Suite]) -> Text {
   var text = "{scheme.title}\n"
   text += "{tests}, covering {covered} of {total.with_noun("transition", "transitions")}\n\n"
   text += table_of(["Banks", "Tests", "Transitions"], rows)
-  if not untested.is_empty() {
-    text += "\nIn no script\n{table_of(["No.", "Line", "Transition", "Why"], untested)}"
-  }
+  text + untested_section(scheme, suites)
+}
 
-  text
+// Every report has this, after a blank line. It's empty if each transition is in a script.
+pub fn untested_section(scheme: Scheme, suites: [Suite]) -> Text {
+  claim result.is_empty() == every index in 0..scheme.transitions.size { is_tested(suites, index) }
+
+  rows = untested_rows(scheme, suites)
+  if rows.is_empty() { return "" }
+  "\nIn no script\n{table_of(["No.", "Line", "Transition", "Why"], rows)}"
 }
 
 // The summary, a key to the transitions' numbers, and a table of each lineup's tests.
 pub fn coverage(scheme: Scheme, suites: [Suite]) -> Text {
+  claim result.contains(untested_section(scheme, suites))
+
   key = List.filled_by(scheme.transitions.size, index => transition_row(scheme, index))
   var text = summary(scheme, suites)
   text += "\nTransitions\n{table_of(["No.", "Line", "Transition"], key)}"
