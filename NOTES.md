@@ -30,6 +30,7 @@
 14. Each file that `--remaining` writes is, byte for byte, what it would be without the option.
 15. No result counts from a sheet whose code isn't that of the as-issued.txt beside it, and every
     sheet that the program writes is accepted in its own folder.
+16. Every report lists each transition that's in no script.
 
 ## Other rules
 - A transition that no bank supports is listed with the reason, and isn't scripted.

@@ -172,7 +172,7 @@ fn main() -> u8 {
   }
 
   printed = if carried is some(counted) {
-    standings.write(scheme, counted) + last_lines
+    standings.write(scheme, suites, counted) + last_lines
   } else if options.out is not none {
     report.summary(scheme, suites)
   } else {

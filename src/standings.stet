@@ -1,9 +1,12 @@
-// Says who is certified, what's still to pass, and which results no longer count.
+// Says who is certified, what's still to pass, which results no longer count, and what's untested.
+import ./plan { Suite }
 import ./report { table_of }
 import ./results { Carried }
 import ./scheme { Scheme }
 
-pub fn write(scheme: Scheme, carried: Carried) -> Text {
+pub fn write(scheme: Scheme, suites: [Suite], carried: Carried) -> Text {
+  claim result.ends_with(report.untested_section(scheme, suites))
+
   tallies = results.tallies(scheme.seats(), carried.rows)
   certified = tallies.count(((_, tally)) => tally.standing() == :certified)
   banks: List<List<Text>> = tallies.map(((seat, tally)) => [
@@ -35,7 +38,7 @@ pub fn write(scheme: Scheme, carried: Carried) -> Text {
     text += "\nNo longer counted\n{table_of(["Was", "Bank", "Result"], uncounted)}"
   }
 
-  text
+  text + report.untested_section(scheme, suites)
 }
 
 // A note ends its line, and no line may end in a space.

@@ -119,8 +119,26 @@ fn uncounted_rows(issued: [Line], present: [Line]) -> List<Text> {
   if rows.is_empty() { rows } else { heading + rows }
 }
 
+// The moves that no bank or pairing can take on a way from the start to a finish.
+fn untested_rows(case: Case, description: Str) -> List<Text> {
+  lines = description.lines()
+  numbers =
+    List.filled_by(lines.size, at => at + 1).filter(line => lines[line - 1].contains(" -> "))
+  lengths = case.casts().map(cast => case.shortest(cast))
+  var rows = List<Text>()
+  for index, move in case.moves() {
+    if lengths.any(shortest => shortest[index] is not none) { continue }
+    why = case.fault(move) else "no bank has the features for a walk through it"
+    rows.push("{index + 1}|{numbers[index]}|{move.wording()}|{why}")
+  }
+
+  heading: List<Text> = ["In no script", "No.|Line|Transition|Why"]
+  if rows.is_empty() { rows } else { heading + rows }
+}
+
 fn printed_rows(description: Str, carried: Carried) -> List<Text> {
-  text = write(parse(description), carried)
+  scheme = parse(description)
+  text = write(scheme, plan.plan(scheme), carried)
   expect not text.contains(" \n")
   cases.read_rows(text)
 }
@@ -201,10 +219,11 @@ test "results count as they would if the scripts were compared by hand" (
   expect present == wanted
 
   rows = standing_rows(edited, "Second", wanted)
-  expect printed_rows(description, carried) == rows + uncounted_rows(issued, present)
+  untested = untested_rows(edited, description)
+  expect printed_rows(description, carried) == rows + uncounted_rows(issued, present) + untested
 
   // Carrying the results changes no standing.
-  expect printed_rows(description, take_back(description, second)) == rows
+  expect printed_rows(description, take_back(description, second)) == rows + untested
 }
 
 // The files of a round with --remaining, and how many bank scripts it says that it wrote.
