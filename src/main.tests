@@ -1132,3 +1132,33 @@ test "a bank stays certified beside transitions that no bank can take" with scen
     }
   })
 }
+
+// Repeating an option.
+
+test "--results or --out can't be given twice, however it's spelled" with scenarios {
+  results = ["--results late", "--results=late", "--results r1"]
+  outs = ["--out r2", "--out=r2", "-o r2", "-or3"]
+  (option, arguments) = each(
+    ("--results", "{each(results)} in {each(results)}"),
+    ("--out", "{each(outs)} in --results r1 {each(outs)}"),
+  )
+  with_tool(() => {
+    write_file("in", retries)
+    write_round(retries, all_passed)
+    write_file("late/as-issued.txt", retries)
+    write_file("late/results.csv", "test,bank,result,note\nT001,Alder as sender,fail,\n")
+    before = contents_of(".")
+    expect run_command(arguments)
+      == CommandResult { exit_code: 2, stderr: "paycert: {option} was given twice (see --help)\n" }
+    expect contents_of(".") == before
+  })
+}
+
+test "--remaining may be given twice, since neither is ignored" with scenarios {
+  with_tool(() => {
+    write_file("in", retries)
+    write_round(retries, all_passed)
+    expect run_command("in --remaining --results r1 --out r2 --remaining").stdout
+      .ends_with("Bank scripts written: 0 of 4\n")
+  })
+}
