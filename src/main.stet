@@ -130,7 +130,7 @@ fn main() -> u8 {
 
   claim never uses Stdout except [print_report, cli.read, cli.report]
 
-  options = cli.read<Options>("paycert") catch e { return cli.report(e) }
+  options = cli.read<Options>("paycert", reject_repeats: true) catch e { return cli.report(e) }
   text = io.read_text(options.file.path()) catch e { return report_error(2, "{e}") }
   scheme = parse.parse(text) catch mistake { return report_mistake(options.file.text(), mistake) }
 
