@@ -1162,3 +1162,35 @@ test "--remaining may be given twice, since neither is ignored" with scenarios {
       .ends_with("Bank scripts written: 0 of 4\n")
   })
 }
+
+// Slips in a description.
+
+test "a remark at the end of a check is warned of, and stays in the script" with scenarios {
+  check = "the payer is debited  # Birch got this wrong"
+  with_tool(() => {
+    write_file(
+      "in",
+      amounts.replace("sent -> rejected", "  check sender: {check}\nsent -> rejected"),
+    )
+    expect run_command("in --out r1") == CommandResult {
+      stdout: """
+        Credit transfer
+        2 tests, covering 5 of 5 transitions
+
+          Banks            Tests  Transitions
+          Alder as sender  2      5
+
+        """,
+      stderr: "paycert: in:16: warning: this `#` isn't a comment, and banks will see it "
+        + "and what follows. A comment needs a line of its own\n",
+    }
+
+    expect read_file("r1/banks/Alder/T001-sender.txt") is some(script)
+      and script.contains("CHECK: {check}\n")
+
+    // It's too late to warn of what was issued.
+    write_file("in", amounts)
+    outcome = run_command("in --results r1")
+    expect outcome.exit_code == 0 and outcome.stderr == ""
+  })
+}
