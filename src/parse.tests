@@ -302,3 +302,53 @@ test "commenting out a bank, a message or a transition changes no other silently
     expect scheme == parse_with("{before}{"\n".repeat(lines.size - 1)}{after}")
   }
 }
+
+// Each kind of line that may follow the declarations.
+const every_kind_of_line = """
+  title Payment
+  sides payee
+  features refund
+  bank Elm plays hub
+    supports recall
+  pair Ash as payer, Elm as hub
+  states late
+  finish lost
+  message ok
+    | text
+  # A comment
+  new -> sent: payer sends pay to hub
+  sent -> late: payer times out after 5s
+  late -> paid: hub does a review
+    needs recall
+    check hub: a credit
+  """
+
+// In `shape`, all white space is a space, and all else but `#` is an x.
+table Scrap | text: Str | shape: Str {
+  hash      | "#"       | "#"
+  space     | " "       | " "
+  spaced    | " # "     | " # "
+  tab       | "\t"      | " "
+  no_break  | "\u{a0}"  | " "
+  digits    | "20"      | "x"
+  comma     | ","       | "x"
+  colon     | ":"       | "x"
+}
+
+test "a line that's accepted is warned of once, just if it has what looks like a remark" (
+  scraps: List<Scrap>,
+) {
+  added = scraps.map(scrap => scrap.text).join("")
+  has_remark = "x{scraps.map(scrap => scrap.shape).join("")} ".contains(" # ")
+  for at, line in every_kind_of_line.lines() {
+    has_text = ["title", " does ", "check"].any(word => line.contains(word))
+    is_exempt = line is "  | text" | "# A comment"
+    scheme = parse_with(every_kind_of_line.replace(line, "{line}{added}")) catch _ {
+      expect not has_text and not is_exempt
+      continue
+    }
+
+    wanted: List<Size> = if has_remark and not is_exempt { [at + 8] } else { [] }
+    expect scheme.warnings.map(warning => warning.line) == wanted
+  }
+}
