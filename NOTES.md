@@ -46,6 +46,8 @@
 - Only the first mistake is reported, of the description, then as-issued.txt, then the sheet.
 - A commented-out declaration that's indented too far to end the one above is accepted, with a
   warning at the next line of detail.
+- `#` is a word of its own between any white space, even no-break spaces. A comma doesn't set it
+  apart, so `#,##0.00` gets no warning.
 - The start may be a finish too, if the `start` line comes first.
 - Outside comments, a control character other than a tab is refused, and so is a mark that changes
   the direction of text. A tab is a space in the report's tables.

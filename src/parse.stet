@@ -1,4 +1,5 @@
 // Reads a description, a line at a time. README.md gives the format.
+import unicode
 import ./references { Reference, Unmet }
 import ./scheme {
   Bank, Check, Event, Lineup, Message, Need, Piece, Scheme, Seat, Send, Transition, Warning,
@@ -92,6 +93,7 @@ fn Parser.read_line(edit self, whole: Str) {
     ["title", _, ..] => {
       if replace(edit @has_title, true) { fail @mistake("there's already a title") }
       @scheme.title = after_words(line, 1)
+      @warn_if_remark(@scheme.title)
     }
     ["sides", _, ..] => for name in words[1..] {
       @declare(:side, name)
@@ -147,6 +149,14 @@ fn Parser.warn_if_in_doubt(edit self) {
   comment_line = @hidden_declaration.take() else return
   message = "the comment on line {comment_line} is indented too far to end what's above it, "
     + "so this line belongs to that. If it shouldn't, comment it out too"
+  @scheme.warnings.push(Warning { line: @line, message })
+}
+
+// Free text goes into the scripts whole, though part of it may have been meant as a comment.
+fn Parser.warn_if_remark(edit self, text: Str) {
+  if not unicode.words(text).has("#") { return }
+  message = "this `#` isn't a comment, and banks will see it and what follows. "
+    + "A comment needs a line of its own"
   @scheme.warnings.push(Warning { line: @line, message })
 }
 
@@ -281,6 +291,7 @@ fn Parser.read_transition(edit self, line: Str) {
     event: @read_event(event),
   }
 
+  if transition.event is :action(_, what) { @warn_if_remark(what) }
   @subject = :transition(@scheme.transitions.size)
   @scheme.transitions.push(transition)
 }
@@ -348,6 +359,7 @@ fn Parser.read_check(edit self, line: Str) {
   [_, side] = words_of(head) else fail @mistake(form)
   if text.is_blank() { fail @mistake(form) }
   check = Check { side: @known(:side, side), text: text.trim() }
+  @warn_if_remark(check.text)
   @scheme.transitions[index].checks.push(check)
 }
 

@@ -303,6 +303,12 @@ test "commenting out a bank, a message or a transition changes no other silently
   }
 }
 
+test "free text may begin with a remark, and `#` within a word isn't one" {
+  line = each("title ", "new -> paid: hub does ", "new -> paid: hub does x\ncheck hub:")
+  expect parse_with("{line}# why").warnings.size == 1
+  expect parse_with("{line}field #20 of C# is #,##0.00 ## 1").warnings.is_empty()
+}
+
 // Each kind of line that may follow the declarations.
 const every_kind_of_line = """
   title Payment
