@@ -1194,3 +1194,19 @@ test "a remark at the end of a check is warned of, and stays in the script" with
     expect outcome.exit_code == 0 and outcome.stderr == ""
   })
 }
+
+test "a comment can't swallow the line after a carriage return" with scenarios {
+  swallowed = amounts.replace("  needs", "  # only if licensed\r  needs")
+  message = "the comment has U+000D with more text after it, which some editors show as a new "
+    + "line, so replace it with an ordinary line break or a space"
+  with_tool(() => {
+    write_file("in", swallowed)
+    expect run_command("in")
+      == CommandResult { exit_code: 1, stderr: "paycert: in:18: {message}\n" }
+
+    write_file("in", amounts)
+    write_round(swallowed, "")
+    expect run_command("in --results r1")
+      == CommandResult { exit_code: 1, stderr: "paycert: r1/as-issued.txt:18: {message}\n" }
+  })
+}
