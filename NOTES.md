@@ -51,6 +51,7 @@
 - The start may be a finish too, if the `start` line comes first.
 - Outside comments, a control character other than a tab is refused, and so is a mark that changes
   the direction of text. A tab is a space in the report's tables.
+- In a comment, a carriage return or the like that's followed only by white space is accepted.
 - Two names of one kind can't differ only in case, since some become file names.
 - A `pair` line that puts the same banks on the same sides as an earlier one adds no tests.
 - Tests are numbered from T001 through the whole run: banks in the order declared, and then the

@@ -128,14 +128,26 @@ fn Parser.read_line(edit self, whole: Str) {
 
 const indentation = ascii_set(" \t")
 
-// The comment may once have been a declaration, whose details mustn't pass to the one above.
 fn Parser.read_comment(edit self, comment: Str, indent: Size) {
+  // Each of these is white space, so one that's left after trimming has text after it.
+  if unicode.trim(comment).chars.first_where(may_break_line) is some(char) {
+    fail @mistake(
+      "the comment has U+{Int(char).hex(4).upper_ascii()} with more text after it, which some "
+        + "editors show as a new line, so replace it with an ordinary line break or a space"
+    )
+  }
+
+  // The comment may once have been a declaration, whose details mustn't pass to the one above.
   if @subject is :nothing | :ended(_) { return }
   if indent <= @subject_indent {
     @subject = :ended(@line)
   } else if looks_like_subject(comment.trim_chars("#")) {
     @hidden_declaration = @line
   }
+}
+
+fn may_break_line(char: Char) -> Bool {
+  char is '\r' | '\u{b}' | '\u{c}' | '\u{85}' | '\u{2028}' | '\u{2029}'
 }
 
 fn looks_like_subject(text: Str) -> Bool {
