@@ -1210,3 +1210,21 @@ test "a comment can't swallow the line after a carriage return" with scenarios {
       == CommandResult { exit_code: 1, stderr: "paycert: r1/as-issued.txt:18: {message}\n" }
   })
 }
+
+test "a message's name of 250 letters is a mistake that gives the limit" with scenarios {
+  long = amounts
+    .replace("transfer\n  |", "NAME\n  |")
+    .replace("sends transfer", "sends NAME")
+    .replace("NAME", "m".repeat(250))
+  message = "a message's name can have at most 200 characters, but this has 250"
+  with_tool(() => {
+    write_file("in", long)
+    expect run_command("in --out o")
+      == CommandResult { exit_code: 1, stderr: "paycert: in:9: {message}\n" }
+
+    write_file("in", amounts)
+    write_round(long, "")
+    expect run_command("in --results r1")
+      == CommandResult { exit_code: 1, stderr: "paycert: r1/as-issued.txt:9: {message}\n" }
+  })
+}
