@@ -1228,3 +1228,54 @@ test "a message's name of 250 letters is a mistake that gives the limit" with sc
       == CommandResult { exit_code: 1, stderr: "paycert: r1/as-issued.txt:9: {message}\n" }
   })
 }
+
+const one_of_each_name = """
+  sides <side>, hub
+  features <feature>
+  bank <bank> plays <side>
+    supports <feature>
+  start <state>
+  finish paid
+  message <message>
+  <state> -> paid: <side> sends <message> to hub
+    needs <feature>
+  """
+
+table Named | line: Int | is_limited: Bool {
+  side      | 1         | true
+  feature   | 2         | false
+  bank      | 3         | true
+  state     | 5         | false
+  message   | 7         | true
+}
+
+table Length | size: Size {
+  shortest   | 1
+  longest    | 200
+  just_over  | 201
+  huge       | 5000
+}
+
+test "whatever its names' lengths, a description is written or is refused on a line" (
+  lengths: [Length; 5],
+) with scenarios {
+  var text = Text(one_of_each_name)
+  for kind in Named.all {
+    text = text.replace("<{kind.name}>", "n".repeat(lengths[Int(kind)].size))
+  }
+
+  too_long = Named.all.first_where(kind => kind.is_limited and lengths[Int(kind)].size > 200)
+  with_tool(() => {
+    write_file("in", text)
+    outcome = run_command("in --out o")
+    if too_long is some(kind) {
+      expect outcome == CommandResult {
+        exit_code: 1,
+        stderr: "paycert: in:{kind.line}: a {kind.name}'s name can have at most 200 characters, "
+          + "but this has {lengths[Int(kind)].size.with_commas()}\n",
+      }
+    } else {
+      expect outcome.exit_code == 0 and run_command("in --results o").exit_code == 0
+    }
+  })
+}
