@@ -1,10 +1,7 @@
 # Notes
 
 ## Open questions
-- With `--remaining`, should a bank get a script that it has passed, if its partner in that paired
-  test still has to pass? The ticket leaves every passed script out. But the partner would then wait
-  for messages that nobody sends, or for a step that nobody takes, against rules 4 and 1. So for now
-  it's written, and counted in `Bank scripts written`, unless the bank only waits in that test.
+None.
 
 ## Rules that must always hold
 1. Every test can really happen: it begins at the start, follows transitions and ends at a finish.
@@ -20,13 +17,16 @@
 7. The output folder is one whole run's work, and no file of the user's is ever replaced.
 8. A new message never quotes one that its sender doesn't know of, when there's one that it does
    know of to quote.
-9. Commenting out a bank, a message or a transition never changes another one silently.
+9. Commenting out a bank, a message or a transition never changes another one silently. The limit
+   is a comment that's indented further than the declaration above. It ends nothing, and the next
+   line of detail gets a warning only if the comment reads like a bank, a message or a transition.
 10. A bank is certified on a side only if it has scripts there, and has passed every one as it now
     reads.
 11. No pass or fail vanishes silently: its script is still in the description, or it's listed as no
     longer counted.
 12. Carrying results to a new folder changes no standing, and leaves the old folder untouched.
-13. `--remaining` leaves out no script that a bank has still to pass.
+13. `--remaining` leaves out no script that a bank has still to pass. A partner that has passed gets
+    its script too, and it's counted, unless it only waits.
 14. Each file that `--remaining` writes is, byte for byte, what it would be without the option.
 15. No result counts from a sheet whose code isn't that of the as-issued.txt beside it, and every
     sheet that the program writes is accepted in its own folder.
@@ -44,8 +44,6 @@
 - A description is refused if a payment could reach a `resends`, or a sample's `${id of MESSAGE}`,
   before any such message was sent. A dropped message counts as sent.
 - Only the first mistake is reported, of the description, then as-issued.txt, then the sheet.
-- A commented-out declaration that's indented too far to end the one above is accepted, with a
-  warning at the next line of detail.
 - `#` is a word of its own between any white space, even no-break spaces. A comma doesn't set it
   apart, so `#,##0.00` gets no warning.
 - The start may be a finish too, if the `start` line comes first.

@@ -9,7 +9,16 @@ import ./scheme {
 // What's wrong with a description or a sheet, and on which line if it's on one.
 pub data Mistake { line: Size?, message: Text }
 
-type Kind = side | feature | bank | state | message
+table Kind | is_in_file_names: Bool {
+  side     | true
+  feature  | false
+  bank     | true
+  state    | false
+  message  | true
+}
+
+// This leaves room in a file's name for a test's number, a step's and an extension.
+const max_name_size = 200
 
 // What the line above declared, which a line of detail such as `check` adds to.
 type Subject = nothing | bank(Text) | message(Text) | transition(Size) | ended(comment_line: Size)
@@ -378,6 +387,13 @@ fn Parser.read_check(edit self, line: Str) {
 fn Parser.declare(edit self, kind: Kind, name: Str) {
   if not is_name(name) {
     fail @mistake("`{name}` isn't a name: start with a letter or a digit, and add those or - _ .")
+  }
+
+  if kind.is_in_file_names and name.size > max_name_size {
+    fail @mistake(
+      "a {kind.name}'s name can have at most {max_name_size} characters, "
+        + "but this has {name.size.with_commas()}"
+    )
   }
 
   key = (kind, name.lower_ascii())

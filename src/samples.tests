@@ -119,7 +119,7 @@ test "a sample's extension goes by how it begins, white space aside" (drawn: Lis
 type NamePart = sim | dash | hub | dot
 
 // It takes the simulator's name from a sample, so it follows any change to how that's made.
-test "a bank's name is refused just if it begins as a simulator's does" (
+test "a bank's name is refused just if it begins as a simulator's does, or is too long" (
   drawn: List<NamePart>,
   is_upper: [Bool; 4],
 ) {
@@ -140,11 +140,13 @@ test "a bank's name is refused just if it begins as a simulator's does" (
   }
 
   _ = parse("{declarations}\nbank {spelled} plays hub") catch mistake {
-    expect name.starts_with(prefix) and mistake.line == 6 and mistake.message.contains("simulator")
+    expect name.starts_with(prefix) or name.size > 200
+    why = if name.starts_with(prefix) { "simulator" } else { "at most 200 characters" }
+    expect mistake.line == 6 and mistake.message.contains(why)
     return
   }
 
-  expect not name.starts_with(prefix)
+  expect not name.starts_with(prefix) and name.size <= 200
 }
 
 test "a duplicate repeats the latest original that went the same way" {

@@ -52,6 +52,14 @@ echo 'start' > bad
 expect_exit 1 "$PROGRAM" bad
 expect_text err 'bad:1: expected `start NAME`'
 
+# The longest names fit in a real file's name.
+long=$(printf '%0200d' 0)
+printf '%s\n' "sides $long, b" "bank $long plays $long" 'start s' 'finish e' "message $long" \
+  "s -> e: $long sends $long to b" > longest
+expect_exit 0 "$PROGRAM" longest --out long
+test -f "long/banks/$long/T001-$long.txt"
+test -f "long/banks/$long/messages/T001-M01-$long.json"
+
 expect_exit 2 "$PROGRAM" missing
 expect_text err 'no such file or folder'
 
