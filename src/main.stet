@@ -120,6 +120,7 @@ fn report_mistake(file: Str, mistake: Mistake) -> u8 {
   report_error(1, "{file}{place}: {mistake.message}")
 }
 
+// The one way that a report is printed, so that main's claim covers them all.
 fn print_report(text: Str) { io.with_stdout(print => print(text)) }
 
 fn main() -> u8 {
