@@ -116,7 +116,7 @@ fn order_for(side: Side, event: Event) -> Text {
   }
 }
 
-// Rules 4, 6 and 8. `ids` has those of the run's messages so far.
+// Rules 4, 6 and 7 of NOTES.md. `ids` has those of the run's messages so far.
 fn expect_matching(moves: [Move], test: Written, edit ids: Set<Text>) {
   events = test.walk.map(index => moves[index].event)
   for at, event in events {
