@@ -7,7 +7,8 @@ import server/scenarios {
   write_file,
 }
 
-const description = """
+// Some of its transitions are left out, for each reason that there can be.
+const with_gaps = """
   title Small payment
   sides payer, payee
   features recall, refund
@@ -87,18 +88,18 @@ const tables = """
   """
 
 // Runs a test's commands on a machine that has the description in the file `in`.
-fn with_tool(scene: fn()) {
+fn with_tool(description: Str, scene: fn()) {
   scenarios.run(main, autostart: false, files: [("in", description)], scene)
 }
 
 test "the report says what each test covers and what none does" with scenarios {
-  with_tool(() => {
+  with_tool(with_gaps, () => {
     expect run_command("in") == CommandResult { stdout: "{summary}\n{tables}" }
   })
 }
 
 test "each player's folder gets its scripts and samples" with scenarios {
-  with_tool(() => {
+  with_tool(with_gaps, () => {
     expect run_command("in --out o") == CommandResult { stdout: summary }
     expect read_file("o/coverage.txt") == "{summary}\n{tables}"
     expect read_file("o/banks/Ash/T002-payer.txt") is some(script)
@@ -112,7 +113,7 @@ test "each player's folder gets its scripts and samples" with scenarios {
 }
 
 test "the spreadsheet has a row for each step and each omission" with scenarios {
-  with_tool(() => {
+  with_tool(with_gaps, () => {
     expect run_command("in --out o").exit_code == 0
     rows = csv.rows(read_file("o/coverage.csv") else "", ',').map(row => row.join("|"))
     expect rows.size == 17
@@ -123,9 +124,8 @@ test "the spreadsheet has a row for each step and each omission" with scenarios 
 }
 
 test "the folder has a blank sheet, and an exact copy of the description" with scenarios {
-  with_tool(() => {
-    exact = "\u{feff}{description.replace("\n", " \r\n")}\r\n# No line break ends this."
-    write_file("in", exact)
+  exact = "\u{feff}{with_gaps.replace("\n", " \r\n")}\r\n# No line break ends this."
+  with_tool(exact, () => {
     expect run_command("in --out o") == CommandResult { stdout: summary }
     expect read_file("o/as-issued.txt") == exact
     expect read_file("o/results.csv")
@@ -136,7 +136,7 @@ test "the folder has a blank sheet, and an exact copy of the description" with s
 }
 
 test "a folder that has files is left alone" with scenarios {
-  with_tool(() => {
+  with_tool(with_gaps, () => {
     expect run_command("in --out o").exit_code == 0
     write_file("o/coverage.txt", "my notes")
     expect run_command("in --out o") == CommandResult {
@@ -145,7 +145,7 @@ test "a folder that has files is left alone" with scenarios {
     }
 
     expect run_command("in --out in").exit_code == 3
-    expect read_file("o/coverage.txt") == "my notes" and read_file("in") == description
+    expect read_file("o/coverage.txt") == "my notes" and read_file("in") == with_gaps
   })
 }
 
@@ -164,7 +164,7 @@ test "however a folder is spelled, a refusal says why and what to name" with sce
   )
   ending = each("", "/", "//", "/.")
   out = "{each("", "./")}{target}{ending}"
-  with_tool(() => {
+  with_tool(with_gaps, () => {
     io.make_folders("empty")
     write_file("full/notes", "mine")
     file_details.make_symlink("empty", "to-empty")
@@ -182,19 +182,18 @@ test "however a folder is spelled, a refusal says why and what to name" with sce
 
 test "whatever fails, the folder is whole or absent" with scenarios {
   set_time_limit(120s)  // It runs the tool again for each fault at each file operation.
-  with_tool(() => check_all_or_nothing("in --out o"))
+  with_tool(with_gaps, () => check_all_or_nothing("in --out o"))
 }
 
 test "two runs at once don't mix their files" with scenarios {
-  with_tool(() => {
-    write_file("other", description.replace("Ash", "Oak"))
+  with_tool(with_gaps, () => {
+    write_file("other", with_gaps.replace("Ash", "Oak"))
     check_concurrent("in --out o", "other --out o")
   })
 }
 
 test "a feature that only the simulator needs isn't shown against a bank" with scenarios {
-  with_tool(() => {
-    write_file("in", description.replace("needs recall", "needs recall of payer"))
+  with_tool(with_gaps.replace("needs recall", "needs recall of payer"), () => {
     report = run_command("in").stdout
     expect report.contains("T001  returned  recall of payer  1* 4* 5*")
     expect report.contains("T003  returned  -         1* 4* 5*")
@@ -202,8 +201,7 @@ test "a feature that only the simulator needs isn't shown against a bank" with s
 }
 
 test "a transition that only a later bank can take is in a script" with scenarios {
-  with_tool(() => {
-    write_file("in", description.replace("Elm plays payee", "Elm plays payee\nsupports refund"))
+  with_tool(with_gaps.replace("Elm plays payee", "Elm plays payee\nsupports refund"), () => {
     expect run_command("in --out o").stdout == """
       Small payment
       4 tests, covering 6 of 8 transitions
@@ -222,31 +220,28 @@ test "a transition that only a later bank can take is in a script" with scenario
 }
 
 test "a tab in a transition is a space in the report" with scenarios {
-  with_tool(() => {
-    write_file("in", description.replace("does a refund", "does a\trefund"))
+  with_tool(with_gaps.replace("does a refund", "does a\trefund"), () => {
     expect run_command("in").stdout == "{summary}\n{tables}"
   })
 }
 
 test "a bank that can take no test is told so" with scenarios {
-  with_tool(() => {
-    write_file("empty", "sides a\nbank Ash plays a\nstart new\nfinish paid")
-    expect run_command("empty").stdout
+  with_tool("sides a\nbank Ash plays a\nstart new\nfinish paid", () => {
+    expect run_command("in").stdout
       .ends_with("Ash as a\n  No tests: no walk from start to finish applies.\n")
   })
 }
 
 test "each failure has its message and exit code" with scenarios {
-  with_tool(() => {
-    write_file("bad", "sides a\nbank Ash plays b")
-    expect run_command("bad") == CommandResult {
+  with_tool("sides a\nbank Ash plays b", () => {
+    expect run_command("in") == CommandResult {
       exit_code: 1,
-      stderr: "paycert: bad:2: no side named `b` is declared above\n",
+      stderr: "paycert: in:2: no side named `b` is declared above\n",
     }
 
-    write_file("bad", "")
-    expect run_command("bad")
-      == CommandResult { exit_code: 1, stderr: "paycert: bad: there's no start state\n" }
+    write_file("in", "")
+    expect run_command("in")
+      == CommandResult { exit_code: 1, stderr: "paycert: in: there's no start state\n" }
     expect run_command("x")
       == CommandResult { exit_code: 2, stderr: "paycert: \"x\": no such file or folder\n" }
     expect run_command("").exit_code == 2
@@ -255,50 +250,45 @@ test "each failure has its message and exit code" with scenarios {
 }
 
 test "a reader that goes away ends the tool with 141" with scenarios {
-  with_tool(() => {
+  with_tool(with_gaps, () => {
     process = start_command("in")
     process.close_output()
     expect process.wait_for_exit(1m) == 141
   })
 }
 
-// The switch receives one transfer and drops a second. `ending` goes on from there.
-fn write_second_try(ending: Str) {
-  write_file(
-    "in",
-    """
-      sides sender, switch
-      bank Alder plays switch
-      start new
-      states sent, twice, asked
-      finish settled
-      message transfer
-      message enquiry
-        | about $\{id of transfer}
-      message status
-        | about $\{id of transfer}
-      new -> sent: sender sends transfer to switch
-      sent -> twice: sender sends transfer to switch, dropped
-      {ending}
-      """,
-  )
-  expect run_command("in --out o").exit_code == 0
-}
+// The switch receives one transfer and drops a second. Each test says how it goes on from there.
+const second_try = """
+  sides sender, switch
+  bank Alder plays switch
+  start new
+  states sent, twice, asked
+  finish settled
+  message transfer
+  message enquiry
+    | about $\{id of transfer}
+  message status
+    | about $\{id of transfer}
+  new -> sent: sender sends transfer to switch
+  sent -> twice: sender sends transfer to switch, dropped
+  """
 
 test "a reply answers the transfer that arrived, and not one that was dropped" with scenarios {
-  with_tool(() => {
-    write_second_try("twice -> settled: switch sends status to sender")
+  with_tool("{second_try}\ntwice -> settled: switch sends status to sender", () => {
+    expect run_command("in --out o").exit_code == 0
     expect read_file("o/banks/Alder/messages/T001-M03-status.txt") == "about T001-M01\n"
   })
 }
 
 test "a reply answers a dropped transfer if an enquiry about it arrived" with scenarios {
   (fate, about) = each(("", "T001-M02"), (", dropped", "T001-M01"))
-  with_tool(() => {
-    write_second_try("""
-      twice -> asked: sender sends enquiry to switch{fate}
-      asked -> settled: switch sends status to sender
-      """)
+  enquiring = """
+    {second_try}
+    twice -> asked: sender sends enquiry to switch{fate}
+    asked -> settled: switch sends status to sender
+    """
+  with_tool(enquiring, () => {
+    expect run_command("in --out o").exit_code == 0
     expect read_file("o/banks/Alder/messages/T001-M03-enquiry.txt") == "about T001-M02\n"
     expect read_file("o/banks/Alder/messages/T001-M04-status.txt") == "about {about}\n"
   })
@@ -334,15 +324,13 @@ test "a commented-out line doesn't pass its details to the one above" with scena
         + "above it, so comment out this line too, or indent the comment further\n",
     ),
   )
-  with_tool(() => {
-    write_file("in", recalls.replace(commented, "# {commented}"))
+  with_tool(recalls.replace(commented, "# {commented}"), () => {
     expect run_command("in") == CommandResult { exit_code: 1, stderr }
   })
 }
 
 test "a commented-out bank that's too far in to end the one above is pointed out" with scenarios {
-  with_tool(() => {
-    write_file("in", recalls.replace("bank Birch", " # bank Birch"))
+  with_tool(recalls.replace("bank Birch", " # bank Birch"), () => {
     outcome = run_command("in")
     expect outcome.exit_code == 0 and outcome.stdout.contains("covering 2 of 2 transitions")
     expect outcome.stderr
@@ -352,28 +340,25 @@ test "a commented-out bank that's too far in to end the one above is pointed out
 }
 
 test "an indented comment and a blank line end nothing" with scenarios {
-  with_tool(() => {
-    write_file(
-      "in",
-      """
-        title Recall
-        sides sender, switch
-        features recall
-        bank Alder plays sender
-          # Since its spring release.
+  commented = """
+    title Recall
+    sides sender, switch
+    features recall
+    bank Alder plays sender
+      # Since its spring release.
 
-          supports recall
-        # The payment
-        start new
-        finish settled, returned
-        message transfer
-        message recall
-        new -> settled: sender sends transfer to switch
-        settled -> returned: sender sends recall to switch
-          # check sender: the payer is credited
-          needs recall
-        """,
-    )
+      supports recall
+    # The payment
+    start new
+    finish settled, returned
+    message transfer
+    message recall
+    new -> settled: sender sends transfer to switch
+    settled -> returned: sender sends recall to switch
+      # check sender: the payer is credited
+      needs recall
+    """
+  with_tool(commented, () => {
     expect run_command("in --out o") == CommandResult {
       stdout: """
         Recall
@@ -401,8 +386,7 @@ const mt103 = """
   """
 
 test "a SWIFT MT sample is saved as text" with scenarios {
-  with_tool(() => {
-    write_file("in", mt103)
+  with_tool(mt103, () => {
     expect run_command("in --out o").exit_code == 0
     for (folder, side) in [("o/banks/Alder", "sender"), ("o/simulator", "switch")] {
       expect read_file("{folder}/messages/T001-M01-transfer.txt")
@@ -414,8 +398,7 @@ test "a SWIFT MT sample is saved as text" with scenarios {
 }
 
 test "a bank can't be named like a simulator" with scenarios {
-  with_tool(() => {
-    write_file("in", mt103.replace("Alder", "Sim-switch"))
+  with_tool(mt103.replace("Alder", "Sim-switch"), () => {
     expect run_command("in") == CommandResult {
       exit_code: 1,
       stderr: "paycert: in:3: a bank's name can't begin with `SIM-`, "
@@ -481,8 +464,7 @@ const entered = """
   """
 
 test "by a new sheet, every script is still to pass" with scenarios {
-  with_tool(() => {
-    write_file("in", transfers)
+  with_tool(transfers, () => {
     expect run_command("in --out r1") == CommandResult {
       stdout: """
         Credit transfer
@@ -517,8 +499,7 @@ test "by a new sheet, every script is still to pass" with scenarios {
 }
 
 test "paired banks each have a result, on a sheet as a spreadsheet saves it" with scenarios {
-  with_tool(() => {
-    write_file("in", paired)
+  with_tool(paired, () => {
     write_file("r1/as-issued.txt", paired)
     write_file(
       "r1/results.csv",
@@ -549,14 +530,11 @@ test "paired banks each have a result, on a sheet as a spreadsheet saves it" wit
 }
 
 test "a changed sample undoes a result, and another side's check doesn't" with scenarios {
-  with_tool(() => {
+  edited = transfers
+    .replace("<Rejected", "<Rejected code=\"AC04\"")
+    .replace("transfer to switch", "transfer to switch\n  check switch: it is logged")
+  with_tool(edited, () => {
     write_round(transfers, entered)
-    write_file(
-      "in",
-      transfers
-        .replace("<Rejected", "<Rejected code=\"AC04\"")
-        .replace("transfer to switch", "transfer to switch\n  check switch: it is logged"),
-    )
     expect run_command("in --results r1") == CommandResult {
       stdout: """
         Credit transfer
@@ -597,8 +575,7 @@ test "a failure counts for each script that's the same" with scenarios {
     new -> done: sender sends transfer to switch
       needs instant
     """
-  with_tool(() => {
-    write_file("in", twins)
+  with_tool(twins, () => {
     write_round(twins, "T001,Alder as sender,pass,fine\nT002,Alder as sender,fail,debited twice\n")
     expect run_command("in --results r1") == CommandResult {
       stdout: """
@@ -620,8 +597,7 @@ test "a failure counts for each script that's the same" with scenarios {
 }
 
 test "when every script has passed, there's just the table" with scenarios {
-  with_tool(() => {
-    write_file("in", transfers)
+  with_tool(transfers, () => {
     write_round(transfers, entered.replace("fail", "pass"))
     expect run_command("in --results r1").stdout == """
       Credit transfer
@@ -637,16 +613,14 @@ test "when every script has passed, there's just the table" with scenarios {
 
 test "a control character in a note is a space, but doesn't end a line" with scenarios {
   control = each("\t", "\n", "\u{0}", "\u{1b}", "\u{85}", "\u{2028}", "\u{202e}")
-  with_tool(() => {
-    write_file("in", transfers)
+  with_tool(transfers, () => {
     write_round(transfers, entered.replace("no release", "\"no{control}release {control}\""))
     expect run_command("in --results r1").stdout.ends_with("  failed  no release\n")
   })
 }
 
 test "the folder's description has its mistakes reported, but not its warnings" with scenarios {
-  with_tool(() => {
-    write_file("in", recalls)
+  with_tool(recalls, () => {
     write_round(recalls.replace("bank Birch", " # bank Birch"), "")
     outcome = run_command("in --results r1")
     expect outcome.exit_code == 0 and outcome.stderr == ""
@@ -661,7 +635,7 @@ test "the folder's description has its mistakes reported, but not its warnings" 
 
 test "both files have to be readable" with scenarios {
   name = each("as-issued.txt", "results.csv")
-  with_tool(() => {
+  with_tool(transfers, () => {
     write_round(transfers, entered)
     write_file("r1/{name}", [u8(0xe9)])
     outcome = run_command("in --results r1")
@@ -701,8 +675,7 @@ test "the next round's sheet has the results that still count" with scenarios {
     .replace("Credit transfer", "Credit transfer, second round")
     .replace("bank Alder", "bank Cedar plays sender\nbank Alder")
     .replace("Birch plays sender", "Birch plays sender\n  supports recall")
-  with_tool(() => {
-    write_file("in", edited)
+  with_tool(edited, () => {
     write_round(transfers, entered.replace("pass", each("pass", "PASS")))
     before = contents_of("r1")
     expect run_command("in --results r1 --out r2")
@@ -723,8 +696,7 @@ test "the next round's sheet has the results that still count" with scenarios {
 }
 
 test "a mistake in the sheet prints no report and writes nothing" with scenarios {
-  with_tool(() => {
-    write_file("in", transfers)
+  with_tool(transfers, () => {
     write_round(transfers, "T001,Alder as sender,pass,\"two\nlines\"\nT003,Alder as sender,pass,\n")
     before = contents_of(".")
     expect run_command("in --results r1 --out r2") == CommandResult {
@@ -739,7 +711,7 @@ test "a mistake in the sheet prints no report and writes nothing" with scenarios
 test "the next round can't be written in the folder of results" with scenarios {
   earlier = each("r1", "./r1/", "link")
   out = each("r1", "r1/next", "r1/empty", "r1/empty/next", "link/next", "other/../r1/next")
-  with_tool(() => {
+  with_tool(transfers, () => {
     write_round(transfers, entered)
     io.make_folders("r1/empty")
     io.make_folders("other")
@@ -815,8 +787,7 @@ test "--remaining writes just the test that's still to pass" with scenarios {
       T003  Birch as sender  failed  debited twice
 
     """
-  with_tool(() => {
-    write_file("in", retries)
+  with_tool(retries, () => {
     write_round(
       retries,
       "T001,Alder as sender,pass,\nT002,Alder as sender,pass,log 17\n"
@@ -849,8 +820,7 @@ const all_passed = """
   """
 
 test "with nothing left to pass, --remaining writes just four files" with scenarios {
-  with_tool(() => {
-    write_file("in", retries)
+  with_tool(retries, () => {
     write_round(retries, all_passed)
     _ = write_remaining("0 of 4")
     expect contents_of("r2").map(file => file.0) == four_files
@@ -858,8 +828,7 @@ test "with nothing left to pass, --remaining writes just four files" with scenar
 }
 
 test "--remaining gives a bank only the side that it has still to pass" with scenarios {
-  with_tool(() => {
-    write_file("in", retries.replace("Alder plays sender", "Alder plays switch, sender"))
+  with_tool(retries.replace("Alder plays sender", "Alder plays switch, sender"), () => {
     write_round(retries, all_passed)
     expect write_remaining("2 of 6") == [
       "banks/Alder/T001-switch.txt",
@@ -871,8 +840,7 @@ test "--remaining gives a bank only the side that it has still to pass" with sce
 }
 
 test "--remaining writes a changed script and one with no row, by their numbers" with scenarios {
-  with_tool(() => {
-    write_file("in", "{retries}  check sender: the payer is credited\n")
+  with_tool("{retries}  check sender: the payer is credited\n", () => {
     write_round(retries, all_passed.replace("T004,Birch as sender,pass,", ""))
     expect write_remaining("2 of 4") == [
       "banks/Alder/T001-sender.txt",
@@ -888,8 +856,7 @@ test "--remaining keeps the counterpart of a paired script, though it has passed
   pairing = paired
     .replace("Alder plays sender", "Alder plays sender, receiver")
     .replace("pair Birch", "pair {receiver}")
-  with_tool(() => {
-    write_file("in", pairing)
+  with_tool(pairing, () => {
     expect run_command("in --out r1").exit_code == 0
     blank = read_file("r1/results.csv") else ""
     write_file(
@@ -914,8 +881,7 @@ test "--remaining gives no folder to a partner that has passed and only waits" w
     message transfer
     new -> done: sender sends transfer to switch
     """
-  with_tool(() => {
-    write_file("in", pairing)
+  with_tool(pairing, () => {
     write_round(
       pairing,
       "T001,Alder as sender,pass,\nT002,Birch as receiver,pass,\nT003,Birch as receiver,pass,\n",
@@ -927,8 +893,7 @@ test "--remaining gives no folder to a partner that has passed and only waits" w
 
 test "--remaining needs both --results and --out" with scenarios {
   arguments = each("in", "in --out r2", "in --results r1", "missing --out r2")
-  with_tool(() => {
-    write_file("in", retries)
+  with_tool(retries, () => {
     write_round(retries, all_passed)
     before = contents_of(".")
     expect run_command("{arguments} --remaining") == CommandResult {
@@ -942,8 +907,7 @@ test "--remaining needs both --results and --out" with scenarios {
 
 test "--remaining changes no other refusal" with scenarios {
   (result, out, exit_code) = each(("passed", "r2", 1), ("pass", "r1/next", 3), ("pass", "in", 3))
-  with_tool(() => {
-    write_file("in", retries)
+  with_tool(retries, () => {
     write_round(retries, all_passed.replace("4,Birch as sender,pass", "4,Birch as sender,{result}"))
     before = contents_of(".")
     refusal = run_command("in --results r1 --out {out} --remaining")
@@ -987,8 +951,7 @@ const not_issued =
   "this sheet wasn't issued with this as-issued.txt, " + "so its results may be for other scripts"
 
 test "an old sheet in a new round's folder is refused" with scenarios {
-  with_tool(() => {
-    write_file("in", amounts)
+  with_tool(amounts, () => {
     expect run_command("in --out r1").exit_code == 0
     write_file("in", amounts.replace("125.00", "999.00"))
     expect run_command("in --out r2").exit_code == 0
@@ -1001,8 +964,7 @@ test "an old sheet in a new round's folder is refused" with scenarios {
 }
 
 test "a sheet still counts when as-issued.txt has gained Windows line endings" with scenarios {
-  with_tool(() => {
-    write_file("in", "# Second round\n{amounts}")
+  with_tool("# Second round\n{amounts}", () => {
     write_file("r1/as-issued.txt", amounts.replace("\n", "\r\n"))
     write_file(
       "r1/results.csv",
@@ -1052,8 +1014,7 @@ test "a sheet, blank or carried, counts just beside the description that it was 
   mark = if has_mark { "\u{feff}" } else { "" }
   first = "{mark}{edited(amounts, edits[0])}"
   second = edited(first, edits[1])
-  with_tool(() => {
-    write_file("in", first)
+  with_tool(first, () => {
     expect run_command("in --out r1").exit_code == 0
     entered_note = ",pass,\"{note.replace("\"", "\"\"")}\""
     write_file("r1/results.csv", passed_sheet("r1").replace(",pass,", entered_note))
@@ -1100,8 +1061,7 @@ test "the standings say which transitions a typo has left in no script" with sce
       5    19    asked -> asked: switch sends yes to sender       no finish can be reached after it
 
     """
-  with_tool(() => {
-    write_file("in", amounts.replace("asked -> returned", "asked -> asked"))
+  with_tool(amounts.replace("asked -> returned", "asked -> asked"), () => {
     write_round(amounts, "T001,Alder as sender,fail,\nT002,Alder as sender,pass,\n")
     expect run_command("in --results r1") == CommandResult { stdout: standings }
     expect run_command("in --results r1 --out r2 --remaining")
@@ -1111,8 +1071,7 @@ test "the standings say which transitions a typo has left in no script" with sce
 
 test "a bank stays certified beside transitions that no bank can take" with scenarios {
   lacking = amounts.replace("  supports recall\n", "")
-  with_tool(() => {
-    write_file("in", lacking)
+  with_tool(lacking, () => {
     write_round(lacking, "T001,Alder as sender,pass,\nT002,Alder as sender,pass,\n")
     why = "no bank has the features for a walk through it"
     expect run_command("in --results r1") == CommandResult {
@@ -1142,8 +1101,7 @@ test "--results or --out can't be given twice, however it's spelled" with scenar
     ("--results", "{each(results)} in {each(results)}"),
     ("--out", "{each(outs)} in --results r1 {each(outs)}"),
   )
-  with_tool(() => {
-    write_file("in", retries)
+  with_tool(retries, () => {
     write_round(retries, all_passed)
     write_file("late/as-issued.txt", retries)
     write_file("late/results.csv", "test,bank,result,note\nT001,Alder as sender,fail,\n")
@@ -1155,8 +1113,7 @@ test "--results or --out can't be given twice, however it's spelled" with scenar
 }
 
 test "--remaining may be given twice, since neither is ignored" with scenarios {
-  with_tool(() => {
-    write_file("in", retries)
+  with_tool(retries, () => {
     write_round(retries, all_passed)
     expect run_command("in --remaining --results r1 --out r2 --remaining").stdout
       .ends_with("Bank scripts written: 0 of 4\n")
@@ -1167,11 +1124,8 @@ test "--remaining may be given twice, since neither is ignored" with scenarios {
 
 test "a remark at the end of a check is warned of, and stays in the script" with scenarios {
   check = "the payer is debited  # Birch got this wrong"
-  with_tool(() => {
-    write_file(
-      "in",
-      amounts.replace("sent -> rejected", "  check sender: {check}\nsent -> rejected"),
-    )
+  remarked = amounts.replace("sent -> rejected", "  check sender: {check}\nsent -> rejected")
+  with_tool(remarked, () => {
     expect run_command("in --out r1") == CommandResult {
       stdout: """
         Credit transfer
@@ -1199,8 +1153,7 @@ test "a comment can't swallow the line after a carriage return" with scenarios {
   swallowed = amounts.replace("  needs", "  # only if licensed\r  needs")
   message = "the comment has U+000D with more text after it, which some editors show as a new "
     + "line, so replace it with an ordinary line break or a space"
-  with_tool(() => {
-    write_file("in", swallowed)
+  with_tool(swallowed, () => {
     expect run_command("in")
       == CommandResult { exit_code: 1, stderr: "paycert: in:18: {message}\n" }
 
@@ -1217,8 +1170,7 @@ test "a message's name of 250 letters is a mistake that gives the limit" with sc
     .replace("sends transfer", "sends NAME")
     .replace("NAME", "m".repeat(250))
   message = "a message's name can have at most 200 characters, but this has 250"
-  with_tool(() => {
-    write_file("in", long)
+  with_tool(long, () => {
     expect run_command("in --out o")
       == CommandResult { exit_code: 1, stderr: "paycert: in:9: {message}\n" }
 
@@ -1265,8 +1217,7 @@ test "whatever its names' lengths, a description is written or is refused on a l
   }
 
   too_long = Named.all.first_where(kind => kind.is_limited and lengths[Int(kind)].size > 200)
-  with_tool(() => {
-    write_file("in", text)
+  with_tool(text, () => {
     outcome = run_command("in --out o")
     if too_long is some(kind) {
       expect outcome == CommandResult {
