@@ -409,7 +409,9 @@ test "a bank can't be named like a simulator" with scenarios {
 
 // Taking results back.
 
-const transfers = """
+// Alder takes T001, which is recalled, and T002, which is rejected. Birch lacks recalls, so it
+// takes T003, which settles, and T004, which is rejected.
+const credit_transfer = """
   title Credit transfer
   sides sender, switch
   features recall
@@ -417,9 +419,10 @@ const transfers = """
     supports recall
   bank Birch plays sender
   start new
-  states sent
+  states sent, asked
   finish settled, rejected, returned
   message transfer
+    | <Transfer id="$\{id}" amount="125.00"/>
   message acceptance
   message rejection
     | <Rejected id="$\{id}" about="$\{id of transfer}"/>
@@ -427,8 +430,9 @@ const transfers = """
   new -> sent: sender sends transfer to switch
   sent -> settled: switch sends acceptance to sender
   sent -> rejected: switch sends rejection to sender
-  settled -> returned: sender sends recall to switch
+  settled -> asked: sender sends recall to switch
     needs recall
+  asked -> returned: switch sends acceptance to sender
 
   """
 
@@ -456,7 +460,14 @@ fn write_round(issued: Str, rows: Str) {
   write_file("r1/results.csv", "test,bank,result,note\n{rows}")
 }
 
-const entered = """
+const all_passed = """
+  T001,Alder as sender,pass,
+  T002,Alder as sender,pass,log 17
+  T003,Birch as sender,pass,
+  T004,Birch as sender,pass,
+  """
+
+const one_failed = """
   T001,Alder as sender,pass,
   T002,Alder as sender,pass,log 17
   T003,Birch as sender,pass,
@@ -464,14 +475,14 @@ const entered = """
   """
 
 test "by a new sheet, every script is still to pass" with scenarios {
-  with_tool(transfers, () => {
+  with_tool(credit_transfer, () => {
     expect run_command("in --out r1") == CommandResult {
       stdout: """
         Credit transfer
-        4 tests, covering 4 of 4 transitions
+        4 tests, covering 5 of 5 transitions
 
           Banks            Tests  Transitions
-          Alder as sender  2      4
+          Alder as sender  2      5
           Birch as sender  2      3
 
         """,
@@ -530,11 +541,11 @@ test "paired banks each have a result, on a sheet as a spreadsheet saves it" wit
 }
 
 test "a changed sample undoes a result, and another side's check doesn't" with scenarios {
-  edited = transfers
+  edited = credit_transfer
     .replace("<Rejected", "<Rejected code=\"AC04\"")
     .replace("transfer to switch", "transfer to switch\n  check switch: it is logged")
   with_tool(edited, () => {
-    write_round(transfers, entered)
+    write_round(credit_transfer, one_failed)
     expect run_command("in --results r1") == CommandResult {
       stdout: """
         Credit transfer
@@ -597,8 +608,8 @@ test "a failure counts for each script that's the same" with scenarios {
 }
 
 test "when every script has passed, there's just the table" with scenarios {
-  with_tool(transfers, () => {
-    write_round(transfers, entered.replace("fail", "pass"))
+  with_tool(credit_transfer, () => {
+    write_round(credit_transfer, all_passed)
     expect run_command("in --results r1").stdout == """
       Credit transfer
       2 of 2 certified
@@ -613,8 +624,11 @@ test "when every script has passed, there's just the table" with scenarios {
 
 test "a control character in a note is a space, but doesn't end a line" with scenarios {
   control = each("\t", "\n", "\u{0}", "\u{1b}", "\u{85}", "\u{2028}", "\u{202e}")
-  with_tool(transfers, () => {
-    write_round(transfers, entered.replace("no release", "\"no{control}release {control}\""))
+  with_tool(credit_transfer, () => {
+    write_round(
+      credit_transfer,
+      one_failed.replace("no release", "\"no{control}release {control}\""),
+    )
     expect run_command("in --results r1").stdout.ends_with("  failed  no release\n")
   })
 }
@@ -635,8 +649,8 @@ test "the folder's description has its mistakes reported, but not its warnings" 
 
 test "both files have to be readable" with scenarios {
   name = each("as-issued.txt", "results.csv")
-  with_tool(transfers, () => {
-    write_round(transfers, entered)
+  with_tool(credit_transfer, () => {
+    write_round(credit_transfer, one_failed)
     write_file("r1/{name}", [u8(0xe9)])
     outcome = run_command("in --results r1")
     expect outcome.exit_code == 2 and outcome.stdout == "" and outcome.stderr.contains("UTF-8")
@@ -671,19 +685,19 @@ test "the next round's sheet has the results that still count" with scenarios {
 
     """
   uncounted = "No longer counted\n  Was   Bank             Result\n  T003  Birch as sender  pass\n"
-  edited = transfers
+  edited = credit_transfer
     .replace("Credit transfer", "Credit transfer, second round")
     .replace("bank Alder", "bank Cedar plays sender\nbank Alder")
     .replace("Birch plays sender", "Birch plays sender\n  supports recall")
   with_tool(edited, () => {
-    write_round(transfers, entered.replace("pass", each("pass", "PASS")))
+    write_round(credit_transfer, one_failed.replace("pass", each("pass", "PASS")))
     before = contents_of("r1")
     expect run_command("in --results r1 --out r2")
       == CommandResult { stdout: "{standings}\n{uncounted}" }
     expect run_command("in --results r2") == CommandResult { stdout: standings }
     expect contents_of("r1") == before
     expect read_file("r2/results.csv")
-      == "\u{feff}test,bank,result,note (issue 29b88e43e854)\r\n"
+      == "\u{feff}test,bank,result,note (issue 53fe80f7f875)\r\n"
         + "T001,Cedar as sender,,\r\nT002,Cedar as sender,,\r\n"
         + "T003,Alder as sender,pass,\r\nT004,Alder as sender,pass,log 17\r\n"
         + "T005,Birch as sender,,\r\nT006,Birch as sender,fail,no release\r\n"
@@ -696,8 +710,11 @@ test "the next round's sheet has the results that still count" with scenarios {
 }
 
 test "a mistake in the sheet prints no report and writes nothing" with scenarios {
-  with_tool(transfers, () => {
-    write_round(transfers, "T001,Alder as sender,pass,\"two\nlines\"\nT003,Alder as sender,pass,\n")
+  with_tool(credit_transfer, () => {
+    write_round(
+      credit_transfer,
+      "T001,Alder as sender,pass,\"two\nlines\"\nT003,Alder as sender,pass,\n",
+    )
     before = contents_of(".")
     expect run_command("in --results r1 --out r2") == CommandResult {
       exit_code: 1,
@@ -711,8 +728,8 @@ test "a mistake in the sheet prints no report and writes nothing" with scenarios
 test "the next round can't be written in the folder of results" with scenarios {
   earlier = each("r1", "./r1/", "link")
   out = each("r1", "r1/next", "r1/empty", "r1/empty/next", "link/next", "other/../r1/next")
-  with_tool(transfers, () => {
-    write_round(transfers, entered)
+  with_tool(credit_transfer, () => {
+    write_round(credit_transfer, one_failed)
     io.make_folders("r1/empty")
     io.make_folders("other")
     file_details.make_symlink("r1", "link")
@@ -730,8 +747,9 @@ test "the next round can't be written in the folder of results" with scenarios {
 
 // Sending only what's still to pass.
 
-const retries = """
-  title Credit transfer
+// Alder takes T001 and T002, and Birch takes T003 and T004. T002 and T004 resend a lost transfer.
+const with_retry = """
+  title Transfer with a retry
   sides sender, switch
   features recall
 
@@ -775,7 +793,7 @@ const four_files: List<Text> = ["as-issued.txt", "coverage.csv", "coverage.txt",
 
 test "--remaining writes just the test that's still to pass" with scenarios {
   standings = """
-    Credit transfer
+    Transfer with a retry
     1 of 2 certified
 
       Bank             Passed  Failed  To run  Standing
@@ -787,9 +805,9 @@ test "--remaining writes just the test that's still to pass" with scenarios {
       T003  Birch as sender  failed  debited twice
 
     """
-  with_tool(retries, () => {
+  with_tool(with_retry, () => {
     write_round(
-      retries,
+      with_retry,
       "T001,Alder as sender,pass,\nT002,Alder as sender,pass,log 17\n"
         + "T003,Birch as sender,fail,debited twice\nT004,Birch as sender,pass,\n",
     )
@@ -812,24 +830,17 @@ test "--remaining writes just the test that's still to pass" with scenarios {
   })
 }
 
-const all_passed = """
-  T001,Alder as sender,pass,
-  T002,Alder as sender,pass,log 17
-  T003,Birch as sender,pass,
-  T004,Birch as sender,pass,
-  """
-
 test "with nothing left to pass, --remaining writes just four files" with scenarios {
-  with_tool(retries, () => {
-    write_round(retries, all_passed)
+  with_tool(with_retry, () => {
+    write_round(with_retry, all_passed)
     _ = write_remaining("0 of 4")
     expect contents_of("r2").map(file => file.0) == four_files
   })
 }
 
 test "--remaining gives a bank only the side that it has still to pass" with scenarios {
-  with_tool(retries.replace("Alder plays sender", "Alder plays switch, sender"), () => {
-    write_round(retries, all_passed)
+  with_tool(with_retry.replace("Alder plays sender", "Alder plays switch, sender"), () => {
+    write_round(with_retry, all_passed)
     expect write_remaining("2 of 6") == [
       "banks/Alder/T001-switch.txt",
       "banks/Alder/T002-switch.txt",
@@ -840,8 +851,8 @@ test "--remaining gives a bank only the side that it has still to pass" with sce
 }
 
 test "--remaining writes a changed script and one with no row, by their numbers" with scenarios {
-  with_tool("{retries}  check sender: the payer is credited\n", () => {
-    write_round(retries, all_passed.replace("T004,Birch as sender,pass,", ""))
+  with_tool("{with_retry}  check sender: the payer is credited\n", () => {
+    write_round(with_retry, all_passed.replace("T004,Birch as sender,pass,", ""))
     expect write_remaining("2 of 4") == [
       "banks/Alder/T001-sender.txt",
       "banks/Birch/T004-sender.txt",
@@ -893,8 +904,8 @@ test "--remaining gives no folder to a partner that has passed and only waits" w
 
 test "--remaining needs both --results and --out" with scenarios {
   arguments = each("in", "in --out r2", "in --results r1", "missing --out r2")
-  with_tool(retries, () => {
-    write_round(retries, all_passed)
+  with_tool(with_retry, () => {
+    write_round(with_retry, all_passed)
     before = contents_of(".")
     expect run_command("{arguments} --remaining") == CommandResult {
       exit_code: 2,
@@ -907,8 +918,11 @@ test "--remaining needs both --results and --out" with scenarios {
 
 test "--remaining changes no other refusal" with scenarios {
   (result, out, exit_code) = each(("passed", "r2", 1), ("pass", "r1/next", 3), ("pass", "in", 3))
-  with_tool(retries, () => {
-    write_round(retries, all_passed.replace("4,Birch as sender,pass", "4,Birch as sender,{result}"))
+  with_tool(with_retry, () => {
+    write_round(
+      with_retry,
+      all_passed.replace("4,Birch as sender,pass", "4,Birch as sender,{result}"),
+    )
     before = contents_of(".")
     refusal = run_command("in --results r1 --out {out} --remaining")
     expect refusal.exit_code == exit_code and refusal.stdout == ""
@@ -919,29 +933,6 @@ test "--remaining changes no other refusal" with scenarios {
 
 // Telling which round a sheet is from.
 
-const amounts = """
-  title Credit transfer
-  sides sender, switch
-  features recall
-  bank Alder plays sender
-    supports recall
-  start new
-  states sent, asked
-  finish settled, rejected, returned
-  message transfer
-    | <Transfer id="$\{id}" amount="125.00"/>
-  message yes
-  message no
-  message recall
-  new -> sent: sender sends transfer to switch
-  sent -> settled: switch sends yes to sender
-  sent -> rejected: switch sends no to sender
-  settled -> asked: sender sends recall to switch
-    needs recall
-  asked -> returned: switch sends yes to sender
-
-  """
-
 // The folder's blank sheet, with a pass on every row.
 fn passed_sheet(folder: Str) -> Text {
   (read_file("{folder}/results.csv") else panic("no sheet")).replace(",,", ",pass,")
@@ -951,9 +942,9 @@ const not_issued =
   "this sheet wasn't issued with this as-issued.txt, " + "so its results may be for other scripts"
 
 test "an old sheet in a new round's folder is refused" with scenarios {
-  with_tool(amounts, () => {
+  with_tool(credit_transfer, () => {
     expect run_command("in --out r1").exit_code == 0
-    write_file("in", amounts.replace("125.00", "999.00"))
+    write_file("in", credit_transfer.replace("125.00", "999.00"))
     expect run_command("in --out r2").exit_code == 0
     write_file("r2/results.csv", passed_sheet("r1"))
     before = contents_of(".")
@@ -964,20 +955,22 @@ test "an old sheet in a new round's folder is refused" with scenarios {
 }
 
 test "a sheet still counts when as-issued.txt has gained Windows line endings" with scenarios {
-  with_tool("# Second round\n{amounts}", () => {
-    write_file("r1/as-issued.txt", amounts.replace("\n", "\r\n"))
+  with_tool("# Second round\n{credit_transfer}", () => {
+    write_file("r1/as-issued.txt", credit_transfer.replace("\n", "\r\n"))
     write_file(
       "r1/results.csv",
-      "\u{feff}test;bank;result;note (issue 1222e7e5e6a7)\r\n"
-        + "T001;Alder as sender;pass;\r\nT002;Alder as sender;pass;\r\n",
+      "\u{feff}test;bank;result;note (issue cd1b3eca95dd)\r\n"
+        + "T001;Alder as sender;pass;\r\nT002;Alder as sender;pass;\r\n"
+        + "T003;Birch as sender;pass;\r\nT004;Birch as sender;pass;\r\n",
     )
     expect run_command("in --results r1") == CommandResult {
       stdout: """
         Credit transfer
-        1 of 1 certified
+        2 of 2 certified
 
           Bank             Passed  Failed  To run  Standing
           Alder as sender  2       0       0       certified
+          Birch as sender  2       0       0       certified
 
         """,
     }
@@ -1012,7 +1005,7 @@ test "a sheet, blank or carried, counts just beside the description that it was 
   has_mark: Bool,
 ) with scenarios {
   mark = if has_mark { "\u{feff}" } else { "" }
-  first = "{mark}{edited(amounts, edits[0])}"
+  first = "{mark}{edited(credit_transfer, edits[0])}"
   second = edited(first, edits[1])
   with_tool(first, () => {
     expect run_command("in --out r1").exit_code == 0
@@ -1040,12 +1033,14 @@ test "a sheet, blank or carried, counts just beside the description that it was 
 // Listing what's in no script.
 
 test "the standings say which transitions a typo has left in no script" with scenarios {
+  why = "no finish can be reached after it"
   standings = """
     Credit transfer
-    0 of 1 certified
+    1 of 2 certified
 
       Bank             Passed  Failed  To run  Standing
       Alder as sender  1       0       1       unfinished
+      Birch as sender  2       0       0       certified
 
     Still to pass
       Test  Bank             Why      Note
@@ -1056,36 +1051,40 @@ test "the standings say which transitions a typo has left in no script" with sce
       T001  Alder as sender  fail
 
     In no script
-      No.  Line  Transition                                       Why
-      4    17    settled -> asked: sender sends recall to switch  no finish can be reached after it
-      5    19    asked -> asked: switch sends yes to sender       no finish can be reached after it
+      No.  Line  Transition                                         Why
+      4    19    settled -> asked: sender sends recall to switch    {why}
+      5    21    asked -> asked: switch sends acceptance to sender  {why}
 
     """
-  with_tool(amounts.replace("asked -> returned", "asked -> asked"), () => {
-    write_round(amounts, "T001,Alder as sender,fail,\nT002,Alder as sender,pass,\n")
+  with_tool(credit_transfer.replace("asked -> returned", "asked -> asked"), () => {
+    write_round(
+      credit_transfer,
+      all_passed.replace("1,Alder as sender,pass", "1,Alder as sender,fail"),
+    )
     expect run_command("in --results r1") == CommandResult { stdout: standings }
     expect run_command("in --results r1 --out r2 --remaining")
-      == CommandResult { stdout: "{standings}\nBank scripts written: 1 of 2\n" }
+      == CommandResult { stdout: "{standings}\nBank scripts written: 1 of 4\n" }
   })
 }
 
 test "a bank stays certified beside transitions that no bank can take" with scenarios {
-  lacking = amounts.replace("  supports recall\n", "")
+  lacking = credit_transfer.replace("  supports recall\n", "")
   with_tool(lacking, () => {
-    write_round(lacking, "T001,Alder as sender,pass,\nT002,Alder as sender,pass,\n")
+    write_round(lacking, all_passed)
     why = "no bank has the features for a walk through it"
     expect run_command("in --results r1") == CommandResult {
       stdout: """
         Credit transfer
-        1 of 1 certified
+        2 of 2 certified
 
           Bank             Passed  Failed  To run  Standing
           Alder as sender  2       0       0       certified
+          Birch as sender  2       0       0       certified
 
         In no script
-          No.  Line  Transition                                       Why
-          4    16    settled -> asked: sender sends recall to switch  {why}
-          5    18    asked -> returned: switch sends yes to sender    {why}
+          No.  Line  Transition                                            Why
+          4    18    settled -> asked: sender sends recall to switch       {why}
+          5    20    asked -> returned: switch sends acceptance to sender  {why}
 
         """,
     }
@@ -1101,9 +1100,9 @@ test "--results or --out can't be given twice, however it's spelled" with scenar
     ("--results", "{each(results)} in {each(results)}"),
     ("--out", "{each(outs)} in --results r1 {each(outs)}"),
   )
-  with_tool(retries, () => {
-    write_round(retries, all_passed)
-    write_file("late/as-issued.txt", retries)
+  with_tool(with_retry, () => {
+    write_round(with_retry, all_passed)
+    write_file("late/as-issued.txt", with_retry)
     write_file("late/results.csv", "test,bank,result,note\nT001,Alder as sender,fail,\n")
     before = contents_of(".")
     expect run_command(arguments)
@@ -1113,8 +1112,8 @@ test "--results or --out can't be given twice, however it's spelled" with scenar
 }
 
 test "--remaining may be given twice, since neither is ignored" with scenarios {
-  with_tool(retries, () => {
-    write_round(retries, all_passed)
+  with_tool(with_retry, () => {
+    write_round(with_retry, all_passed)
     expect run_command("in --remaining --results r1 --out r2 --remaining").stdout
       .ends_with("Bank scripts written: 0 of 4\n")
   })
@@ -1124,18 +1123,20 @@ test "--remaining may be given twice, since neither is ignored" with scenarios {
 
 test "a remark at the end of a check is warned of, and stays in the script" with scenarios {
   check = "the payer is debited  # Birch got this wrong"
-  remarked = amounts.replace("sent -> rejected", "  check sender: {check}\nsent -> rejected")
+  remarked =
+    credit_transfer.replace("sent -> rejected", "  check sender: {check}\nsent -> rejected")
   with_tool(remarked, () => {
     expect run_command("in --out r1") == CommandResult {
       stdout: """
         Credit transfer
-        2 tests, covering 5 of 5 transitions
+        4 tests, covering 5 of 5 transitions
 
           Banks            Tests  Transitions
           Alder as sender  2      5
+          Birch as sender  2      3
 
         """,
-      stderr: "paycert: in:16: warning: this `#` isn't a comment, and banks will see it "
+      stderr: "paycert: in:18: warning: this `#` isn't a comment, and banks will see it "
         + "and what follows. A comment needs a line of its own\n",
     }
 
@@ -1143,41 +1144,42 @@ test "a remark at the end of a check is warned of, and stays in the script" with
       and script.contains("CHECK: {check}\n")
 
     // It's too late to warn of what was issued.
-    write_file("in", amounts)
+    write_file("in", credit_transfer)
     outcome = run_command("in --results r1")
     expect outcome.exit_code == 0 and outcome.stderr == ""
   })
 }
 
 test "a comment can't swallow the line after a carriage return" with scenarios {
-  swallowed = amounts.replace("  needs", "  # only if licensed\r  needs")
+  swallowed = credit_transfer.replace("  needs", "  # only if licensed\r  needs")
   message = "the comment has U+000D with more text after it, which some editors show as a new "
     + "line, so replace it with an ordinary line break or a space"
   with_tool(swallowed, () => {
     expect run_command("in")
-      == CommandResult { exit_code: 1, stderr: "paycert: in:18: {message}\n" }
+      == CommandResult { exit_code: 1, stderr: "paycert: in:20: {message}\n" }
 
-    write_file("in", amounts)
+    write_file("in", credit_transfer)
     write_round(swallowed, "")
     expect run_command("in --results r1")
-      == CommandResult { exit_code: 1, stderr: "paycert: r1/as-issued.txt:18: {message}\n" }
+      == CommandResult { exit_code: 1, stderr: "paycert: r1/as-issued.txt:20: {message}\n" }
   })
 }
 
 test "a message's name of 250 letters is a mistake that gives the limit" with scenarios {
-  long = amounts
-    .replace("transfer\n  |", "NAME\n  |")
+  long = credit_transfer
+    .replace("message transfer", "message NAME")
+    .replace("of transfer", "of NAME")
     .replace("sends transfer", "sends NAME")
     .replace("NAME", "m".repeat(250))
   message = "a message's name can have at most 200 characters, but this has 250"
   with_tool(long, () => {
     expect run_command("in --out o")
-      == CommandResult { exit_code: 1, stderr: "paycert: in:9: {message}\n" }
+      == CommandResult { exit_code: 1, stderr: "paycert: in:10: {message}\n" }
 
-    write_file("in", amounts)
+    write_file("in", credit_transfer)
     write_round(long, "")
     expect run_command("in --results r1")
-      == CommandResult { exit_code: 1, stderr: "paycert: r1/as-issued.txt:9: {message}\n" }
+      == CommandResult { exit_code: 1, stderr: "paycert: r1/as-issued.txt:10: {message}\n" }
   })
 }
 
