@@ -1,236 +1,11 @@
 // These tests run the real main on a simulated machine.
-import csv
 import file_details
 import io
-import server/scenarios {
-  CommandResult, check_all_or_nothing, check_concurrent, read_file, run_command, start_command,
-  write_file,
+import server/scenarios { CommandResult, read_file, run_command, start_command, write_file }
+import ./end_to_end/descriptions {
+  all_passed, credit_transfer, one_failed, paired, with_gaps, with_retry,
 }
-
-// Some of its transitions are left out, for each reason that there can be.
-const with_gaps = """
-  title Small payment
-  sides payer, payee
-  features recall, refund
-  bank Ash plays payer
-    supports recall
-  bank Elm plays payee
-  start new
-  states lost, recalled, stuck, orphan
-  finish paid, expired, returned
-  message pay
-  message recall
-  new -> paid: payer sends pay to payee
-    check payee: the account is credited
-  new -> lost: payer sends pay to payee, dropped
-  lost -> expired: payer times out after 20s
-  paid -> recalled: payer sends recall to payee
-    needs recall
-  recalled -> returned: payee does the reversal
-  paid -> returned: payee does a refund
-    needs refund
-  new -> stuck: payer does nothing
-  orphan -> paid: payee does magic
-  """
-
-const summary = """
-  Small payment
-  4 tests, covering 5 of 8 transitions
-
-    Banks         Tests  Transitions
-    Ash as payer  2      5
-    Elm as payee  2      3
-
-  In no script
-    No.  Line  Transition                             Why
-    6    19    paid -> returned: payee does a refund  no bank has the features for a walk through it
-    7    21    new -> stuck: payer does nothing       no finish can be reached after it
-    8    22    orphan -> paid: payee does magic       it can't be reached from the start
-
-  """
-
-const tables = """
-  Transitions
-    No.  Line  Transition
-    1    12    new -> paid: payer sends pay to payee
-    2    14    new -> lost: payer sends pay to payee, dropped
-    3    15    lost -> expired: payer times out after 20s
-    4    16    paid -> recalled: payer sends recall to payee
-    5    18    recalled -> returned: payee does the reversal
-    6    19    paid -> returned: payee does a refund
-    7    21    new -> stuck: payer does nothing
-    8    22    orphan -> paid: payee does magic
-
-  Below, * marks a transition that no other test in its table covers.
-
-  Ash as payer
-    Test  Ends in   Features  Transitions, in order
-    T001  returned  recall    1* 4* 5*
-    T002  expired   -         2* 3*
-
-    Left out  Why
-    6         Ash lacks refund
-    7         no finish can be reached after it
-    8         it can't be reached from the start
-
-  Elm as payee
-    Test  Ends in  Features  Transitions, in order
-    T003  paid     -         1*
-    T004  expired  -         2* 3*
-
-    Left out  Why
-    4         Elm lacks recall
-    5         every walk through it needs a feature that's lacking
-    6         Elm lacks refund
-    7         no finish can be reached after it
-    8         it can't be reached from the start
-
-  """
-
-// Runs a test's commands on a machine that has the description in the file `in`.
-fn with_tool(description: Str, scene: fn()) {
-  scenarios.run(main, autostart: false, files: [("in", description)], scene)
-}
-
-test "the report says what each test covers and what none does" with scenarios {
-  with_tool(with_gaps, () => {
-    expect run_command("in") == CommandResult { stdout: "{summary}\n{tables}" }
-  })
-}
-
-test "each player's folder gets its scripts and samples" with scenarios {
-  with_tool(with_gaps, () => {
-    expect run_command("in --out o") == CommandResult { stdout: summary }
-    expect read_file("o/coverage.txt") == "{summary}\n{tables}"
-    expect read_file("o/banks/Ash/T002-payer.txt") is some(script)
-      and script.contains("1. SEND pay")
-    expect read_file("o/simulator/T002-payee.txt") is some(other) and other.contains("1. DROP pay")
-    expect read_file("o/banks/Elm/T004-payee.txt") is not none
-    sample = read_file("o/banks/Ash/messages/T002-M01-pay.json")
-    expect sample is not none and read_file("o/simulator/messages/T002-M01-pay.json") == sample
-    expect read_file("o/banks/Elm/messages/T002-M01-pay.json") is none
-  })
-}
-
-test "the spreadsheet has a row for each step and each omission" with scenarios {
-  with_tool(with_gaps, () => {
-    expect run_command("in --out o").exit_code == 0
-    rows = csv.rows(read_file("o/coverage.csv") else "", ',').map(row => row.join("|"))
-    expect rows.size == 17
-    expect rows[0] == "banks|test|step|number|line|transition|why left out"
-    expect rows[4] == "Ash as payer|T002|1|2|14|new -> lost: payer sends pay to payee, dropped|"
-    expect rows[6] == "Ash as payer|||6|19|paid -> returned: payee does a refund|Ash lacks refund"
-  })
-}
-
-test "the folder has a blank sheet, and an exact copy of the description" with scenarios {
-  exact = "\u{feff}{with_gaps.replace("\n", " \r\n")}\r\n# No line break ends this."
-  with_tool(exact, () => {
-    expect run_command("in --out o") == CommandResult { stdout: summary }
-    expect read_file("o/as-issued.txt") == exact
-    expect read_file("o/results.csv")
-      == "\u{feff}test,bank,result,note (issue cf14701aef04)\r\n"
-        + "T001,Ash as payer,,\r\nT002,Ash as payer,,\r\n"
-        + "T003,Elm as payee,,\r\nT004,Elm as payee,,\r\n"
-  })
-}
-
-test "a folder that has files is left alone" with scenarios {
-  with_tool(with_gaps, () => {
-    expect run_command("in --out o").exit_code == 0
-    write_file("o/coverage.txt", "my notes")
-    expect run_command("in --out o") == CommandResult {
-      exit_code: 3,
-      stderr: "paycert: can't write o: it already exists, so name a new or empty folder\n",
-    }
-
-    expect run_command("in --out in").exit_code == 3
-    expect read_file("o/coverage.txt") == "my notes" and read_file("in") == with_gaps
-  })
-}
-
-test "however a folder is spelled, a refusal says why and what to name" with scenarios {
-  full = "it already exists, so name a new or empty folder"
-  link = "a link can't be used, so name a new folder"
-  current = "the current folder can't be used, so name a new folder"
-  unnamed = "the path or the operation is invalid, so name a new folder"
-  (target, why, why_with_dot) = each(
-    (".", current, current),
-    ("..", unnamed, unnamed),
-    ("full", full, unnamed),
-    ("to-empty", link, unnamed),
-    ("to-full", link, unnamed),
-    ("to-nothing", link, unnamed),
-  )
-  ending = each("", "/", "//", "/.")
-  out = "{each("", "./")}{target}{ending}"
-  with_tool(with_gaps, () => {
-    io.make_folders("empty")
-    write_file("full/notes", "mine")
-    file_details.make_symlink("empty", "to-empty")
-    file_details.make_symlink("full", "to-full")
-    file_details.make_symlink("nothing", "to-nothing")
-    before = io.walk(".", _ => true)
-    expect run_command("in --out {out}") == CommandResult {
-      exit_code: 3,
-      stderr: "paycert: can't write {out}: {if ending == "/." { why_with_dot } else { why }}\n",
-    }
-
-    expect io.walk(".", _ => true).size == before.size
-  })
-}
-
-test "whatever fails, the folder is whole or absent" with scenarios {
-  set_time_limit(120s)  // It runs the tool again for each fault at each file operation.
-  with_tool(with_gaps, () => check_all_or_nothing("in --out o"))
-}
-
-test "two runs at once don't mix their files" with scenarios {
-  with_tool(with_gaps, () => {
-    write_file("other", with_gaps.replace("Ash", "Oak"))
-    check_concurrent("in --out o", "other --out o")
-  })
-}
-
-test "a feature that only the simulator needs isn't shown against a bank" with scenarios {
-  with_tool(with_gaps.replace("needs recall", "needs recall of payer"), () => {
-    report = run_command("in").stdout
-    expect report.contains("T001  returned  recall of payer  1* 4* 5*")
-    expect report.contains("T003  returned  -         1* 4* 5*")
-  })
-}
-
-test "a transition that only a later bank can take is in a script" with scenarios {
-  with_tool(with_gaps.replace("Elm plays payee", "Elm plays payee\nsupports refund"), () => {
-    expect run_command("in --out o").stdout == """
-      Small payment
-      4 tests, covering 6 of 8 transitions
-
-        Banks         Tests  Transitions
-        Ash as payer  2      5
-        Elm as payee  2      4
-
-      In no script
-        No.  Line  Transition                        Why
-        7    22    new -> stuck: payer does nothing  no finish can be reached after it
-        8    23    orphan -> paid: payee does magic  it can't be reached from the start
-
-      """
-  })
-}
-
-test "a tab in a transition is a space in the report" with scenarios {
-  with_tool(with_gaps.replace("does a refund", "does a\trefund"), () => {
-    expect run_command("in").stdout == "{summary}\n{tables}"
-  })
-}
-
-test "a bank that can take no test is told so" with scenarios {
-  with_tool("sides a\nbank Ash plays a\nstart new\nfinish paid", () => {
-    expect run_command("in").stdout
-      .ends_with("Ash as a\n  No tests: no walk from start to finish applies.\n")
-  })
-}
+import ./end_to_end/machine { contents_of, with_tool, write_round }
 
 test "each failure has its message and exit code" with scenarios {
   with_tool("sides a\nbank Ash plays b", () => {
@@ -406,73 +181,6 @@ test "a bank can't be named like a simulator" with scenarios {
     }
   })
 }
-
-// Taking results back.
-
-// Alder takes T001, which is recalled, and T002, which is rejected. Birch lacks recalls, so it
-// takes T003, which settles, and T004, which is rejected.
-const credit_transfer = """
-  title Credit transfer
-  sides sender, switch
-  features recall
-  bank Alder plays sender
-    supports recall
-  bank Birch plays sender
-  start new
-  states sent, asked
-  finish settled, rejected, returned
-  message transfer
-    | <Transfer id="$\{id}" amount="125.00"/>
-  message acceptance
-  message rejection
-    | <Rejected id="$\{id}" about="$\{id of transfer}"/>
-  message recall
-  new -> sent: sender sends transfer to switch
-  sent -> settled: switch sends acceptance to sender
-  sent -> rejected: switch sends rejection to sender
-  settled -> asked: sender sends recall to switch
-    needs recall
-  asked -> returned: switch sends acceptance to sender
-
-  """
-
-const paired = """
-  title Paired
-  sides sender, receiver
-  bank Alder plays sender
-  bank Birch plays receiver
-  pair Birch as receiver, Alder as sender
-  start new
-  finish accepted, refused
-  states sent
-  message transfer
-  message yes
-  message no
-  new -> sent: sender sends transfer to receiver
-  sent -> accepted: receiver sends yes to sender
-  sent -> refused: receiver sends no to sender
-
-  """
-
-// Puts a description and the rows of its sheet in the folder r1.
-fn write_round(issued: Str, rows: Str) {
-  write_file("r1/as-issued.txt", issued)
-  write_file("r1/results.csv", "test,bank,result,note\n{rows}")
-}
-
-const all_passed = """
-  T001,Alder as sender,pass,
-  T002,Alder as sender,pass,log 17
-  T003,Birch as sender,pass,
-  T004,Birch as sender,pass,
-  """
-
-const one_failed = """
-  T001,Alder as sender,pass,
-  T002,Alder as sender,pass,log 17
-  T003,Birch as sender,pass,
-  T004,Birch as sender,fail,no release
-  """
 
 test "by a new sheet, every script is still to pass" with scenarios {
   with_tool(credit_transfer, () => {
@@ -661,11 +369,6 @@ test "both files have to be readable" with scenarios {
   })
 }
 
-// Each file and folder below this one, with each file's text.
-fn contents_of(folder: Path) -> List<(Text, Text?)> {
-  io.walk(folder, _ => true).map(entry => (entry.name, read_file("{folder}/{entry.name}")))
-}
-
 test "the next round's sheet has the results that still count" with scenarios {
   standings = """
     Credit transfer, second round
@@ -744,38 +447,6 @@ test "the next round can't be written in the folder of results" with scenarios {
     expect run_command("in --results {earlier} --out r1-next").exit_code == 0
   })
 }
-
-// Sending only what's still to pass.
-
-// Alder takes T001 and T002, and Birch takes T003 and T004. T002 and T004 resend a lost transfer.
-const with_retry = """
-  title Transfer with a retry
-  sides sender, switch
-  features recall
-
-  bank Alder plays sender
-    supports recall
-  bank Birch plays sender
-
-  start new
-  states sent, lost, waiting
-  finish settled, returned
-
-  message transfer
-  message status
-    | <Status id="$\{id}" about="$\{id of transfer}" to="$\{to}"/>
-  message recall
-
-  new -> sent: sender sends transfer to switch
-  new -> lost: sender sends transfer to switch, dropped
-  lost -> waiting: sender times out after 20s
-  waiting -> sent: sender resends transfer to switch
-  sent -> settled: switch sends status to sender
-    check sender: the payer is debited exactly once
-  settled -> returned: sender sends recall to switch
-    needs recall
-
-  """
 
 // Writes r2 with --remaining, and checks the report and each file against a run without it.
 // Returns the scripts that were written.
@@ -931,8 +602,6 @@ test "--remaining changes no other refusal" with scenarios {
   })
 }
 
-// Telling which round a sheet is from.
-
 // The folder's blank sheet, with a pass on every row.
 fn passed_sheet(folder: Str) -> Text {
   (read_file("{folder}/results.csv") else panic("no sheet")).replace(",,", ",pass,")
@@ -1030,8 +699,6 @@ test "a sheet, blank or carried, counts just beside the description that it was 
   })
 }
 
-// Listing what's in no script.
-
 test "the standings say which transitions a typo has left in no script" with scenarios {
   why = "no finish can be reached after it"
   standings = """
@@ -1091,8 +758,6 @@ test "a bank stays certified beside transitions that no bank can take" with scen
   })
 }
 
-// Repeating an option.
-
 test "--results or --out can't be given twice, however it's spelled" with scenarios {
   results = ["--results late", "--results=late", "--results r1"]
   outs = ["--out r2", "--out=r2", "-o r2", "-or3"]
@@ -1118,8 +783,6 @@ test "--remaining may be given twice, since neither is ignored" with scenarios {
       .ends_with("Bank scripts written: 0 of 4\n")
   })
 }
-
-// Slips in a description.
 
 test "a remark at the end of a check is warned of, and stays in the script" with scenarios {
   check = "the payer is debited  # Birch got this wrong"
