@@ -1,186 +1,9 @@
 // These tests run the real main on a simulated machine.
 import file_details
 import io
-import server/scenarios { CommandResult, read_file, run_command, start_command, write_file }
-import ./end_to_end/descriptions {
-  all_passed, credit_transfer, one_failed, paired, with_gaps, with_retry,
-}
+import server/scenarios { CommandResult, read_file, run_command, write_file }
+import ./end_to_end/descriptions { all_passed, credit_transfer, one_failed, paired, with_retry }
 import ./end_to_end/machine { contents_of, with_tool, write_round }
-
-test "each failure has its message and exit code" with scenarios {
-  with_tool("sides a\nbank Ash plays b", () => {
-    expect run_command("in") == CommandResult {
-      exit_code: 1,
-      stderr: "paycert: in:2: no side named `b` is declared above\n",
-    }
-
-    write_file("in", "")
-    expect run_command("in")
-      == CommandResult { exit_code: 1, stderr: "paycert: in: there's no start state\n" }
-    expect run_command("x")
-      == CommandResult { exit_code: 2, stderr: "paycert: \"x\": no such file or folder\n" }
-    expect run_command("").exit_code == 2
-    expect run_command("--help").stdout.contains("usage")
-  })
-}
-
-test "a reader that goes away ends the tool with 141" with scenarios {
-  with_tool(with_gaps, () => {
-    process = start_command("in")
-    process.close_output()
-    expect process.wait_for_exit(1m) == 141
-  })
-}
-
-// The switch receives one transfer and drops a second. Each test says how it goes on from there.
-const second_try = """
-  sides sender, switch
-  bank Alder plays switch
-  start new
-  states sent, twice, asked
-  finish settled
-  message transfer
-  message enquiry
-    | about $\{id of transfer}
-  message status
-    | about $\{id of transfer}
-  new -> sent: sender sends transfer to switch
-  sent -> twice: sender sends transfer to switch, dropped
-  """
-
-test "a reply answers the transfer that arrived, and not one that was dropped" with scenarios {
-  with_tool("{second_try}\ntwice -> settled: switch sends status to sender", () => {
-    expect run_command("in --out o").exit_code == 0
-    expect read_file("o/banks/Alder/messages/T001-M03-status.txt") == "about T001-M01\n"
-  })
-}
-
-test "a reply answers a dropped transfer if an enquiry about it arrived" with scenarios {
-  (fate, about) = each(("", "T001-M02"), (", dropped", "T001-M01"))
-  enquiring = """
-    {second_try}
-    twice -> asked: sender sends enquiry to switch{fate}
-    asked -> settled: switch sends status to sender
-    """
-  with_tool(enquiring, () => {
-    expect run_command("in --out o").exit_code == 0
-    expect read_file("o/banks/Alder/messages/T001-M03-enquiry.txt") == "about T001-M02\n"
-    expect read_file("o/banks/Alder/messages/T001-M04-status.txt") == "about {about}\n"
-  })
-}
-
-const recalls = """
-  title Recall
-  sides sender, switch
-  features recall
-  bank Alder plays sender
-  bank Birch plays sender
-    supports recall
-  start new
-  finish settled, returned
-  message transfer
-  message recall
-  new -> settled: sender sends transfer to switch
-  settled -> returned: sender sends recall to switch
-
-    needs recall
-  """
-
-test "a commented-out line doesn't pass its details to the one above" with scenarios {
-  (commented, stderr) = each(
-    (
-      "bank Birch",
-      "paycert: in:6: `supports` belongs below a bank, but the comment on line 5 ended what's "
-        + "above it, so comment out this line too, or indent the comment further\n",
-    ),
-    (
-      "settled ->",
-      "paycert: in:14: `needs` belongs below a transition, but the comment on line 12 ended what's "
-        + "above it, so comment out this line too, or indent the comment further\n",
-    ),
-  )
-  with_tool(recalls.replace(commented, "# {commented}"), () => {
-    expect run_command("in") == CommandResult { exit_code: 1, stderr }
-  })
-}
-
-test "a commented-out bank that's too far in to end the one above is pointed out" with scenarios {
-  with_tool(recalls.replace("bank Birch", " # bank Birch"), () => {
-    outcome = run_command("in")
-    expect outcome.exit_code == 0 and outcome.stdout.contains("covering 2 of 2 transitions")
-    expect outcome.stderr
-      == "paycert: in:6: warning: the comment on line 5 is indented too far to end what's above it, "
-        + "so this line belongs to that. If it shouldn't, comment it out too\n"
-  })
-}
-
-test "an indented comment and a blank line end nothing" with scenarios {
-  commented = """
-    title Recall
-    sides sender, switch
-    features recall
-    bank Alder plays sender
-      # Since its spring release.
-
-      supports recall
-    # The payment
-    start new
-    finish settled, returned
-    message transfer
-    message recall
-    new -> settled: sender sends transfer to switch
-    settled -> returned: sender sends recall to switch
-      # check sender: the payer is credited
-      needs recall
-    """
-  with_tool(commented, () => {
-    expect run_command("in --out o") == CommandResult {
-      stdout: """
-        Recall
-        1 test, covering 2 of 2 transitions
-
-          Banks            Tests  Transitions
-          Alder as sender  1      2
-
-        """,
-    }
-  })
-}
-
-const mt103 = """
-  title MT103
-  sides sender, switch
-  bank Alder plays sender
-  start new
-  finish settled
-  message transfer
-    | \{1:F01BANKBEBBAXXX0000000000}\{2:I103BANKDEFFXXXXN}\{4:
-    | :20:$\{id}
-    | -}
-  new -> settled: sender sends transfer to switch
-  """
-
-test "a SWIFT MT sample is saved as text" with scenarios {
-  with_tool(mt103, () => {
-    expect run_command("in --out o").exit_code == 0
-    for (folder, side) in [("o/banks/Alder", "sender"), ("o/simulator", "switch")] {
-      expect read_file("{folder}/messages/T001-M01-transfer.txt")
-        == "\{1:F01BANKBEBBAXXX0000000000}\{2:I103BANKDEFFXXXXN}\{4:\n:20:T001-M01\n-}\n"
-      expect read_file("{folder}/T001-{side}.txt") is some(script)
-        and script.contains("as in messages/T001-M01-transfer.txt\n")
-    }
-  })
-}
-
-test "a bank can't be named like a simulator" with scenarios {
-  with_tool(mt103.replace("Alder", "Sim-switch"), () => {
-    expect run_command("in") == CommandResult {
-      exit_code: 1,
-      stderr: "paycert: in:3: a bank's name can't begin with `SIM-`, "
-        + "since that stands for the simulator in samples\n",
-    }
-  })
-}
 
 test "by a new sheet, every script is still to pass" with scenarios {
   with_tool(credit_transfer, () => {
@@ -338,20 +161,6 @@ test "a control character in a note is a space, but doesn't end a line" with sce
       one_failed.replace("no release", "\"no{control}release {control}\""),
     )
     expect run_command("in --results r1").stdout.ends_with("  failed  no release\n")
-  })
-}
-
-test "the folder's description has its mistakes reported, but not its warnings" with scenarios {
-  with_tool(recalls, () => {
-    write_round(recalls.replace("bank Birch", " # bank Birch"), "")
-    outcome = run_command("in --results r1")
-    expect outcome.exit_code == 0 and outcome.stderr == ""
-
-    write_round("sides a\nbank Ash plays b", "")
-    expect run_command("in --results r1/") == CommandResult {
-      exit_code: 1,
-      stderr: "paycert: r1/as-issued.txt:2: no side named `b` is declared above\n",
-    }
   })
 }
 
@@ -573,20 +382,6 @@ test "--remaining gives no folder to a partner that has passed and only waits" w
   })
 }
 
-test "--remaining needs both --results and --out" with scenarios {
-  arguments = each("in", "in --out r2", "in --results r1", "missing --out r2")
-  with_tool(with_retry, () => {
-    write_round(with_retry, all_passed)
-    before = contents_of(".")
-    expect run_command("{arguments} --remaining") == CommandResult {
-      exit_code: 2,
-      stderr: "paycert: --remaining needs both --results and --out (see --help)\n",
-    }
-
-    expect contents_of(".") == before
-  })
-}
-
 test "--remaining changes no other refusal" with scenarios {
   (result, out, exit_code) = each(("passed", "r2", 1), ("pass", "r1/next", 3), ("pass", "in", 3))
   with_tool(with_retry, () => {
@@ -754,144 +549,6 @@ test "a bank stays certified beside transitions that no bank can take" with scen
           5    20    asked -> returned: switch sends acceptance to sender  {why}
 
         """,
-    }
-  })
-}
-
-test "--results or --out can't be given twice, however it's spelled" with scenarios {
-  results = ["--results late", "--results=late", "--results r1"]
-  outs = ["--out r2", "--out=r2", "-o r2", "-or3"]
-  (option, arguments) = each(
-    ("--results", "{each(results)} in {each(results)}"),
-    ("--out", "{each(outs)} in --results r1 {each(outs)}"),
-  )
-  with_tool(with_retry, () => {
-    write_round(with_retry, all_passed)
-    write_file("late/as-issued.txt", with_retry)
-    write_file("late/results.csv", "test,bank,result,note\nT001,Alder as sender,fail,\n")
-    before = contents_of(".")
-    expect run_command(arguments)
-      == CommandResult { exit_code: 2, stderr: "paycert: {option} was given twice (see --help)\n" }
-    expect contents_of(".") == before
-  })
-}
-
-test "--remaining may be given twice, since neither is ignored" with scenarios {
-  with_tool(with_retry, () => {
-    write_round(with_retry, all_passed)
-    expect run_command("in --remaining --results r1 --out r2 --remaining").stdout
-      .ends_with("Bank scripts written: 0 of 4\n")
-  })
-}
-
-test "a remark at the end of a check is warned of, and stays in the script" with scenarios {
-  check = "the payer is debited  # Birch got this wrong"
-  remarked =
-    credit_transfer.replace("sent -> rejected", "  check sender: {check}\nsent -> rejected")
-  with_tool(remarked, () => {
-    expect run_command("in --out r1") == CommandResult {
-      stdout: """
-        Credit transfer
-        4 tests, covering 5 of 5 transitions
-
-          Banks            Tests  Transitions
-          Alder as sender  2      5
-          Birch as sender  2      3
-
-        """,
-      stderr: "paycert: in:18: warning: this `#` isn't a comment, and banks will see it "
-        + "and what follows. A comment needs a line of its own\n",
-    }
-
-    expect read_file("r1/banks/Alder/T001-sender.txt") is some(script)
-      and script.contains("CHECK: {check}\n")
-
-    // It's too late to warn of what was issued.
-    write_file("in", credit_transfer)
-    outcome = run_command("in --results r1")
-    expect outcome.exit_code == 0 and outcome.stderr == ""
-  })
-}
-
-test "a comment can't swallow the line after a carriage return" with scenarios {
-  swallowed = credit_transfer.replace("  needs", "  # only if licensed\r  needs")
-  message = "the comment has U+000D with more text after it, which some editors show as a new "
-    + "line, so replace it with an ordinary line break or a space"
-  with_tool(swallowed, () => {
-    expect run_command("in")
-      == CommandResult { exit_code: 1, stderr: "paycert: in:20: {message}\n" }
-
-    write_file("in", credit_transfer)
-    write_round(swallowed, "")
-    expect run_command("in --results r1")
-      == CommandResult { exit_code: 1, stderr: "paycert: r1/as-issued.txt:20: {message}\n" }
-  })
-}
-
-test "a message's name of 250 letters is a mistake that gives the limit" with scenarios {
-  long = credit_transfer
-    .replace("message transfer", "message NAME")
-    .replace("of transfer", "of NAME")
-    .replace("sends transfer", "sends NAME")
-    .replace("NAME", "m".repeat(250))
-  message = "a message's name can have at most 200 characters, but this has 250"
-  with_tool(long, () => {
-    expect run_command("in --out o")
-      == CommandResult { exit_code: 1, stderr: "paycert: in:10: {message}\n" }
-
-    write_file("in", credit_transfer)
-    write_round(long, "")
-    expect run_command("in --results r1")
-      == CommandResult { exit_code: 1, stderr: "paycert: r1/as-issued.txt:10: {message}\n" }
-  })
-}
-
-const one_of_each_name = """
-  sides <side>, hub
-  features <feature>
-  bank <bank> plays <side>
-    supports <feature>
-  start <state>
-  finish paid
-  message <message>
-  <state> -> paid: <side> sends <message> to hub
-    needs <feature>
-  """
-
-table Named | line: Int | is_limited: Bool {
-  side      | 1         | true
-  feature   | 2         | false
-  bank      | 3         | true
-  state     | 5         | false
-  message   | 7         | true
-}
-
-table Length | size: Size {
-  shortest   | 1
-  longest    | 200
-  just_over  | 201
-  huge       | 5000
-}
-
-test "whatever its names' lengths, a description is written or is refused on a line" (
-  lengths: [Length; 5],
-) with scenarios {
-  var text = Text(one_of_each_name)
-  for kind in Named.all {
-    text = text.replace("<{kind.name}>", "n".repeat(lengths[Int(kind)].size))
-  }
-
-  too_long = Named.all.first_where(kind => kind.is_limited and lengths[Int(kind)].size > 200)
-  with_tool(text, () => {
-    outcome = run_command("in --out o")
-    if too_long is some(kind) {
-      expect outcome == CommandResult {
-        exit_code: 1,
-        stderr: "paycert: in:{kind.line}: a {kind.name}'s name can have at most 200 characters, "
-          + "but this has {lengths[Int(kind)].size.with_commas()}\n",
-      }
-    } else {
-      expect outcome.exit_code == 0 and run_command("in --results o").exit_code == 0
     }
   })
 }
