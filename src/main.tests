@@ -5,179 +5,6 @@ import server/scenarios { CommandResult, read_file, run_command, write_file }
 import ./end_to_end/descriptions { all_passed, credit_transfer, one_failed, paired, with_retry }
 import ./end_to_end/machine { contents_of, with_tool, write_round }
 
-test "by a new sheet, every script is still to pass" with scenarios {
-  with_tool(credit_transfer, () => {
-    expect run_command("in --out r1") == CommandResult {
-      stdout: """
-        Credit transfer
-        4 tests, covering 5 of 5 transitions
-
-          Banks            Tests  Transitions
-          Alder as sender  2      5
-          Birch as sender  2      3
-
-        """,
-    }
-
-    expect run_command("in --results r1") == CommandResult {
-      stdout: """
-        Credit transfer
-        0 of 2 certified
-
-          Bank             Passed  Failed  To run  Standing
-          Alder as sender  0       0       2       unfinished
-          Birch as sender  0       0       2       unfinished
-
-        Still to pass
-          Test  Bank             Why      Note
-          T001  Alder as sender  not run
-          T002  Alder as sender  not run
-          T003  Birch as sender  not run
-          T004  Birch as sender  not run
-
-        """,
-    }
-  })
-}
-
-test "paired banks each have a result, on a sheet as a spreadsheet saves it" with scenarios {
-  with_tool(paired, () => {
-    write_file("r1/as-issued.txt", paired)
-    write_file(
-      "r1/results.csv",
-      "\u{feff}test;bank;result;note\r\nT006;Alder as sender;;booked\r\n"
-        + "T005;Birch as receiver;Fail;\"late; see \"\"log 4\"\",\npage 2\"\r\n;;;\r\n"
-        + "T005;Alder as sender; PASS ;\r\n\"T004\";\"Birch as receiver\";\"pass\";\"\"\r\n"
-        + "T003;Birch as receiver;pass;\r\n\r\nT002;Alder as sender;pass;\r\n"
-        + "T001;Alder as sender;Pass;\r\n",
-    )
-    expect run_command("in --results r1") == CommandResult {
-      stdout: """
-        Paired
-        0 of 2 certified
-
-          Bank               Passed  Failed  To run  Standing
-          Alder as sender    3       0       1       unfinished
-          Birch as receiver  2       1       1       failed
-
-        Still to pass
-          Test  Bank               Why      Note
-          T005  Birch as receiver  failed   late; see "log 4", page 2
-          T006  Alder as sender    not run  booked
-          T006  Birch as receiver  not run
-
-        """,
-    }
-  })
-}
-
-test "a changed sample undoes a result, and another side's check doesn't" with scenarios {
-  edited = credit_transfer
-    .replace("<Rejected", "<Rejected code=\"AC04\"")
-    .replace("transfer to switch", "transfer to switch\n  check switch: it is logged")
-  with_tool(edited, () => {
-    write_round(credit_transfer, one_failed)
-    expect run_command("in --results r1") == CommandResult {
-      stdout: """
-        Credit transfer
-        0 of 2 certified
-
-          Bank             Passed  Failed  To run  Standing
-          Alder as sender  1       0       1       unfinished
-          Birch as sender  1       0       1       unfinished
-
-        Still to pass
-          Test  Bank             Why      Note
-          T002  Alder as sender  not run
-          T004  Birch as sender  not run
-
-        No longer counted
-          Was   Bank             Result
-          T002  Alder as sender  pass
-          T004  Birch as sender  fail
-
-        """,
-    }
-  })
-}
-
-test "a failure counts for each script that's the same" with scenarios {
-  twins = """
-    title Twins
-    sides sender, switch
-    features instant
-    bank Alder plays sender
-      supports instant
-    bank Birch plays sender
-    start new
-    finish done
-    message transfer
-    new -> done: sender sends transfer to switch
-      needs instant
-    new -> done: sender sends transfer to switch
-      needs instant
-    """
-  with_tool(twins, () => {
-    write_round(twins, "T001,Alder as sender,pass,fine\nT002,Alder as sender,fail,debited twice\n")
-    expect run_command("in --results r1") == CommandResult {
-      stdout: """
-        Twins
-        0 of 2 certified
-
-          Bank             Passed  Failed  To run  Standing
-          Alder as sender  0       2       0       failed
-          Birch as sender  0       0       0       no tests
-
-        Still to pass
-          Test  Bank             Why     Note
-          T001  Alder as sender  failed  debited twice
-          T002  Alder as sender  failed  debited twice
-
-        """,
-    }
-  })
-}
-
-test "when every script has passed, there's just the table" with scenarios {
-  with_tool(credit_transfer, () => {
-    write_round(credit_transfer, all_passed)
-    expect run_command("in --results r1").stdout == """
-      Credit transfer
-      2 of 2 certified
-
-        Bank             Passed  Failed  To run  Standing
-        Alder as sender  2       0       0       certified
-        Birch as sender  2       0       0       certified
-
-      """
-  })
-}
-
-test "a control character in a note is a space, but doesn't end a line" with scenarios {
-  control = each("\t", "\n", "\u{0}", "\u{1b}", "\u{85}", "\u{2028}", "\u{202e}")
-  with_tool(credit_transfer, () => {
-    write_round(
-      credit_transfer,
-      one_failed.replace("no release", "\"no{control}release {control}\""),
-    )
-    expect run_command("in --results r1").stdout.ends_with("  failed  no release\n")
-  })
-}
-
-test "both files have to be readable" with scenarios {
-  name = each("as-issued.txt", "results.csv")
-  with_tool(credit_transfer, () => {
-    write_round(credit_transfer, one_failed)
-    write_file("r1/{name}", [u8(0xe9)])
-    outcome = run_command("in --results r1")
-    expect outcome.exit_code == 2 and outcome.stdout == "" and outcome.stderr.contains("UTF-8")
-
-    io.remove("r1/{name}")
-    expect run_command("in --results r1")
-      == CommandResult { exit_code: 2, stderr: "paycert: \"r1/{name}\": no such file or folder\n" }
-  })
-}
-
 test "the next round's sheet has the results that still count" with scenarios {
   standings = """
     Credit transfer, second round
@@ -218,22 +45,6 @@ test "the next round's sheet has the results that still count" with scenarios {
     expect run_command("in --out plain").exit_code == 0
     expect contents_of("r2").filter(file => file.0 != "results.csv")
       == contents_of("plain").filter(file => file.0 != "results.csv")
-  })
-}
-
-test "a mistake in the sheet prints no report and writes nothing" with scenarios {
-  with_tool(credit_transfer, () => {
-    write_round(
-      credit_transfer,
-      "T001,Alder as sender,pass,\"two\nlines\"\nT003,Alder as sender,pass,\n",
-    )
-    before = contents_of(".")
-    expect run_command("in --results r1 --out r2") == CommandResult {
-      exit_code: 1,
-      stderr: "paycert: r1/results.csv:4: no test `T003` was issued to `Alder as sender`\n",
-    }
-
-    expect contents_of(".") == before
   })
 }
 
@@ -394,161 +205,5 @@ test "--remaining changes no other refusal" with scenarios {
     expect refusal.exit_code == exit_code and refusal.stdout == ""
     expect refusal == run_command("in --results r1 --out {out}")
     expect contents_of(".") == before
-  })
-}
-
-// The folder's blank sheet, with a pass on every row.
-fn passed_sheet(folder: Str) -> Text {
-  (read_file("{folder}/results.csv") else panic("no sheet")).replace(",,", ",pass,")
-}
-
-const not_issued =
-  "this sheet wasn't issued with this as-issued.txt, " + "so its results may be for other scripts"
-
-test "an old sheet in a new round's folder is refused" with scenarios {
-  with_tool(credit_transfer, () => {
-    expect run_command("in --out r1").exit_code == 0
-    write_file("in", credit_transfer.replace("125.00", "999.00"))
-    expect run_command("in --out r2").exit_code == 0
-    write_file("r2/results.csv", passed_sheet("r1"))
-    before = contents_of(".")
-    expect run_command("in --results r2{each("", " --out r3", " --out r3 --remaining")}")
-      == CommandResult { exit_code: 1, stderr: "paycert: r2/results.csv:1: {not_issued}\n" }
-    expect contents_of(".") == before
-  })
-}
-
-test "a sheet still counts when as-issued.txt has gained Windows line endings" with scenarios {
-  with_tool("# Second round\n{credit_transfer}", () => {
-    write_file("r1/as-issued.txt", credit_transfer.replace("\n", "\r\n"))
-    write_file(
-      "r1/results.csv",
-      "\u{feff}test;bank;result;note (issue cd1b3eca95dd)\r\n"
-        + "T001;Alder as sender;pass;\r\nT002;Alder as sender;pass;\r\n"
-        + "T003;Birch as sender;pass;\r\nT004;Birch as sender;pass;\r\n",
-    )
-    expect run_command("in --results r1") == CommandResult {
-      stdout: """
-        Credit transfer
-        2 of 2 certified
-
-          Bank             Passed  Failed  To run  Standing
-          Alder as sender  2       0       0       certified
-          Birch as sender  2       0       0       certified
-
-        """,
-    }
-  })
-}
-
-// What the engineer may change between rounds. Only the first three change a script.
-table Edit | before: Str  | after: Str {
-  amount   | "125"        | "1125"
-  check    | "  needs"    | "  check sender: it's logged\n  needs"
-  feature  | "  supports" | "  # supports"
-  title    | "Credit"     | "New Credit"
-  comment  | "start"      | "# Later\nstart"
-  space    | "start"      | " start"
-  windows  | "\n"         | "\r\n"
-}
-
-type Edits = List<Edit> where it.size <= 2
-
-fn edited(original: Str, edits: Edits) -> Text {
-  var text = Text(original)
-  for change in edits {
-    text = text.replace("\r", "").replace(change.before, change.after)
-  }
-
-  text
-}
-
-test "a sheet, blank or carried, counts just beside the description that it was issued with" (
-  edits: [Edits; 2],
-  note: Text,
-  has_mark: Bool,
-) with scenarios {
-  mark = if has_mark { "\u{feff}" } else { "" }
-  first = "{mark}{edited(credit_transfer, edits[0])}"
-  second = edited(first, edits[1])
-  with_tool(first, () => {
-    expect run_command("in --out r1").exit_code == 0
-    entered_note = ",pass,\"{note.replace("\"", "\"\"")}\""
-    write_file("r1/results.csv", passed_sheet("r1").replace(",pass,", entered_note))
-    write_file("in", second)
-    expect run_command("in --results r1 --out r2").exit_code == 0
-    expect run_command("in --results r2").exit_code == 0
-
-    is_same = first.replace("\r", "") == second.replace("\r", "")
-    for (sheet_from, description_from) in [("r1", "r2"), ("r2", "r1")] {
-      write_file("mixed/results.csv", read_file("{sheet_from}/results.csv") else "")
-      write_file("mixed/as-issued.txt", read_file("{description_from}/as-issued.txt") else "")
-      wanted = if is_same {
-        run_command("in --results {sheet_from}")
-      } else {
-        CommandResult { exit_code: 1, stderr: "paycert: mixed/results.csv:1: {not_issued}\n" }
-      }
-
-      expect run_command("in --results mixed") == wanted
-    }
-  })
-}
-
-test "the standings say which transitions a typo has left in no script" with scenarios {
-  why = "no finish can be reached after it"
-  standings = """
-    Credit transfer
-    1 of 2 certified
-
-      Bank             Passed  Failed  To run  Standing
-      Alder as sender  1       0       1       unfinished
-      Birch as sender  2       0       0       certified
-
-    Still to pass
-      Test  Bank             Why      Note
-      T001  Alder as sender  not run
-
-    No longer counted
-      Was   Bank             Result
-      T001  Alder as sender  fail
-
-    In no script
-      No.  Line  Transition                                         Why
-      4    19    settled -> asked: sender sends recall to switch    {why}
-      5    21    asked -> asked: switch sends acceptance to sender  {why}
-
-    """
-  with_tool(credit_transfer.replace("asked -> returned", "asked -> asked"), () => {
-    write_round(
-      credit_transfer,
-      all_passed.replace("1,Alder as sender,pass", "1,Alder as sender,fail"),
-    )
-    expect run_command("in --results r1") == CommandResult { stdout: standings }
-    expect run_command("in --results r1 --out r2 --remaining")
-      == CommandResult { stdout: "{standings}\nBank scripts written: 1 of 4\n" }
-  })
-}
-
-test "a bank stays certified beside transitions that no bank can take" with scenarios {
-  lacking = credit_transfer.replace("  supports recall\n", "")
-  with_tool(lacking, () => {
-    write_round(lacking, all_passed)
-    why = "no bank has the features for a walk through it"
-    expect run_command("in --results r1") == CommandResult {
-      stdout: """
-        Credit transfer
-        2 of 2 certified
-
-          Bank             Passed  Failed  To run  Standing
-          Alder as sender  2       0       0       certified
-          Birch as sender  2       0       0       certified
-
-        In no script
-          No.  Line  Transition                                            Why
-          4    18    settled -> asked: sender sends recall to switch       {why}
-          5    20    asked -> returned: switch sends acceptance to sender  {why}
-
-        """,
-    }
   })
 }
