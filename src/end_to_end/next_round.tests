@@ -1,9 +1,9 @@
-// These tests run the real main on a simulated machine.
+// The folder that --results and --out write together, with and without --remaining.
 import file_details
 import io
 import server/scenarios { CommandResult, read_file, run_command, write_file }
-import ./end_to_end/descriptions { all_passed, credit_transfer, one_failed, paired, with_retry }
-import ./end_to_end/machine { contents_of, with_tool, write_round }
+import ./descriptions { all_passed, credit_transfer, one_failed, paired, with_retry }
+import ./machine { contents_of, with_tool, write_round }
 
 test "the next round's sheet has the results that still count" with scenarios {
   standings = """
