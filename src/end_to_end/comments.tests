@@ -48,6 +48,38 @@ test "a commented-out bank that's too far in to end the one above is pointed out
   })
 }
 
+test "the details of such a bank go to the one above, whose tests are written" with scenarios {
+  description = """
+    title Recall
+    sides sender, switch
+    features recall
+    bank Alder plays sender
+      # bank Birch plays sender
+      supports recall
+    start new
+    finish settled, returned
+    message transfer
+    message recall
+    new -> settled: sender sends transfer to switch
+    settled -> returned: sender sends recall to switch
+      needs recall
+    """
+  summary = """
+    Recall
+    1 test, covering 2 of 2 transitions
+
+      Banks            Tests  Transitions
+      Alder as sender  1      2
+
+    """
+  with_tool(description, () => {
+    outcome = run_command("in --out r1")
+    expect outcome.exit_code == 0 and outcome.stdout == summary
+    expect outcome.stderr.starts_with("paycert: in:6: warning: the comment on line 5 ")
+    expect read_file("r1/banks/Alder/T001-sender.txt") is not none
+  })
+}
+
 test "an indented comment and a blank line end nothing" with scenarios {
   commented = """
     title Recall

@@ -76,6 +76,94 @@ test "the spreadsheet has a row for each step and each omission" with scenarios 
   })
 }
 
+test "a pairing is spared whatever either of its banks lacks" with scenarios {
+  description = """
+    title Coverage
+    sides sender, switch
+    features recall, retry
+    bank Alder plays sender
+      supports recall
+    bank Birch plays switch
+    pair Alder as sender, Birch as switch
+    pair Birch as switch, Alder as sender
+    start new
+    states lost, asked, stuck, orphan
+    finish settled, returned
+    message transfer
+    message recall
+    new -> settled: sender sends transfer to switch
+    new -> lost: sender sends transfer to switch, dropped
+      needs retry of sender
+    lost -> settled: sender resends transfer to switch
+    settled -> asked: sender sends recall to switch
+      needs recall
+    asked -> returned: switch does the refund
+    new -> stuck: switch times out after 20s
+    orphan -> settled: switch does a repair
+    """
+  report = """
+    Coverage
+    4 tests, covering 5 of 7 transitions
+
+      Banks                             Tests  Transitions
+      Alder as sender                   1      3
+      Birch as switch                   2      3
+      Alder as sender, Birch as switch  1      1
+
+    In no script
+      No.  Line  Transition                                Why
+      6    21    new -> stuck: switch times out after 20s  no finish can be reached after it
+      7    22    orphan -> settled: switch does a repair   it can't be reached from the start
+
+    Transitions
+      No.  Line  Transition
+      1    14    new -> settled: sender sends transfer to switch
+      2    15    new -> lost: sender sends transfer to switch, dropped
+      3    17    lost -> settled: sender resends transfer to switch
+      4    18    settled -> asked: sender sends recall to switch
+      5    20    asked -> returned: switch does the refund
+      6    21    new -> stuck: switch times out after 20s
+      7    22    orphan -> settled: switch does a repair
+
+    Below, * marks a transition that no other test in its table covers.
+
+    Alder as sender
+      Test  Ends in   Features  Transitions, in order
+      T001  returned  recall    1* 4* 5*
+
+      Left out  Why
+      2         Alder lacks retry
+      3         every walk through it needs a feature that's lacking
+      6         no finish can be reached after it
+      7         it can't be reached from the start
+
+    Birch as switch
+      Test  Ends in  Features  Transitions, in order
+      T002  settled  -         1*
+      T003  settled  -         2* 3*
+
+      Left out  Why
+      4         Birch lacks recall
+      5         every walk through it needs a feature that's lacking
+      6         no finish can be reached after it
+      7         it can't be reached from the start
+
+    Alder as sender, Birch as switch
+      Test  Ends in  Features  Transitions, in order
+      T004  settled  -         1*
+
+      Left out  Why
+      2         Alder lacks retry
+      3         every walk through it needs a feature that's lacking
+      4         Birch lacks recall
+      5         every walk through it needs a feature that's lacking
+      6         no finish can be reached after it
+      7         it can't be reached from the start
+
+    """
+  with_tool(description, () => { expect run_command("in") == CommandResult { stdout: report } })
+}
+
 test "a feature that only the simulator needs isn't shown against a bank" with scenarios {
   with_tool(with_gaps.replace("needs recall", "needs recall of payer"), () => {
     report = run_command("in").stdout
@@ -114,4 +202,45 @@ test "a bank that can take no test is told so" with scenarios {
     expect run_command("in").stdout
       .ends_with("Ash as a\n  No tests: no walk from start to finish applies.\n")
   })
+}
+
+test "a bank that lacks what every walk needs gets no tests, and the reason" with scenarios {
+  description = """
+    sides sender, switch
+    features instant
+    bank Alder plays sender
+      supports instant
+    bank Birch plays sender
+    start new
+    finish settled
+    message transfer
+    new -> settled: sender sends transfer to switch
+      needs instant of sender
+    """
+  report = """
+    Payment certification
+    1 test, covering 1 of 1 transition
+
+      Banks            Tests  Transitions
+      Alder as sender  1      1
+      Birch as sender  0      0
+
+    Transitions
+      No.  Line  Transition
+      1    9     new -> settled: sender sends transfer to switch
+
+    Below, * marks a transition that no other test in its table covers.
+
+    Alder as sender
+      Test  Ends in  Features           Transitions, in order
+      T001  settled  instant of sender  1*
+
+    Birch as sender
+      No tests: no walk from start to finish applies.
+
+      Left out  Why
+      1         Birch lacks instant
+
+    """
+  with_tool(description, () => { expect run_command("in") == CommandResult { stdout: report } })
 }

@@ -116,3 +116,29 @@ pub const paired = """
   sent -> refused: receiver sends no to sender
 
   """
+
+// The switch passes a transfer on. Each bank takes one test alone, and then T003 together.
+pub const relayed = """
+  title Paired
+  sides sender, switch, receiver
+  bank Alder plays sender
+  bank Birch plays receiver
+  pair Alder as sender, Birch as receiver
+  start new
+  states sent
+  finish settled
+  message transfer
+  new -> sent: sender sends transfer to switch
+  sent -> settled: switch sends transfer to receiver
+
+  """
+
+// A sheet for `relayed`, on which Alder has failed the paired test and Birch has passed it.
+pub const relayed_sheet = """
+  test,bank,result,note (issue 57fccdafd48f)
+  T001,Alder as sender,pass,
+  T002,Birch as receiver,pass,
+  T003,Alder as sender,fail,sent late
+  T003,Birch as receiver,pass,
+
+  """

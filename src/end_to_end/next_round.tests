@@ -2,7 +2,9 @@
 import file_details
 import io
 import server/scenarios { CommandResult, read_file, run_command, write_file }
-import ./descriptions { all_passed, credit_transfer, one_failed, paired, with_retry }
+import ./descriptions {
+  all_passed, credit_transfer, one_failed, paired, relayed, relayed_sheet, with_retry,
+}
 import ./machine { contents_of, with_tool, write_round }
 
 test "the next round's sheet has the results that still count" with scenarios {
@@ -65,6 +67,17 @@ test "the next round can't be written in the folder of results" with scenarios {
 
     expect contents_of("r1") == before
     expect run_command("in --results {earlier} --out r1-next").exit_code == 0
+  })
+}
+
+test "nothing is written when the next round would be in the folder of results" with scenarios {
+  with_tool(relayed, () => {
+    write_file("r1/as-issued.txt", relayed)
+    write_file("r1/results.csv", relayed_sheet)
+    before = contents_of(".")
+    outcome = run_command("in --results r1 --out r1/next")
+    expect outcome.exit_code == 3 and outcome.stdout == "" and outcome.stderr.contains("outside")
+    expect contents_of(".") == before
   })
 }
 
@@ -190,6 +203,37 @@ test "--remaining gives no folder to a partner that has passed and only waits" w
     )
     expect write_remaining("1 of 4") == ["banks/Alder/T003-sender.txt", "simulator/T003-switch.txt"]
     expect io.list_names("r2/banks") == ["Alder"]
+  })
+}
+
+test "a partner that has passed runs a test again just if the switch sends to it" with scenarios {
+  unrelayed = relayed
+    .replace("states sent\n", "")
+    .replace("new -> sent", "new -> settled")
+    .replace("sent -> settled: switch sends transfer to receiver\n", "")
+  (description, code, count, partners) = each<(Text, Text, Text, List<Text>)>(
+    (relayed, "57fccdafd48f", "2 of 4", ["banks/Birch/T003-receiver.txt"]),
+    (unrelayed, "60e433a69a5b", "1 of 4", []),
+  )
+  standings = """
+    Paired
+    1 of 2 certified
+
+      Bank               Passed  Failed  To run  Standing
+      Alder as sender    1       1       0       failed
+      Birch as receiver  2       0       0       certified
+
+    Still to pass
+      Test  Bank             Why     Note
+      T003  Alder as sender  failed  sent late
+
+    """
+  with_tool(description, () => {
+    write_file("r1/as-issued.txt", description)
+    write_file("r1/results.csv", relayed_sheet.replace("57fccdafd48f", code))
+    expect run_command("in --results r1") == CommandResult { stdout: standings }
+    expect Set.of(write_remaining(count))
+      == Set.of(partners + ["banks/Alder/T003-sender.txt", "simulator/T003-switch.txt"])
   })
 }
 

@@ -1,6 +1,6 @@
 // The sample messages in the written folder.
-import server/scenarios { read_file, run_command }
-import ./machine { with_tool }
+import server/scenarios { CommandResult, read_file, run_command }
+import ./machine { contents_of, with_tool }
 
 // The switch receives one transfer and drops a second. Each test says how it goes on from there.
 const second_try = """
@@ -36,6 +36,30 @@ test "a reply answers a dropped transfer if an enquiry about it arrived" with sc
     expect run_command("in --out o").exit_code == 0
     expect read_file("o/banks/Alder/messages/T001-M03-enquiry.txt") == "about T001-M02\n"
     expect read_file("o/banks/Alder/messages/T001-M04-status.txt") == "about {about}\n"
+  })
+}
+
+test "a duplicate that may have no original is refused, and nothing is written" with scenarios {
+  description = """
+    sides sender, switch
+    bank Alder plays sender
+    start new
+    states sent
+    finish settled
+    message transfer
+    new -> sent: sender sends transfer to switch
+    new -> sent: sender times out after 5s
+    sent -> settled: sender resends transfer to switch
+    """
+  with_tool(description, () => {
+    before = contents_of(".")
+    expect run_command("in --out r1") == CommandResult {
+      exit_code: 1,
+      stderr: "paycert: in:9: this needs an earlier transfer from sender to switch, "
+        + "but there's none on the way by lines: 8\n",
+    }
+
+    expect contents_of(".") == before
   })
 }
 

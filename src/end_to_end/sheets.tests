@@ -1,7 +1,7 @@
 // Which folders of results are read, and which are refused.
 import io
 import server/scenarios { CommandResult, read_file, run_command, write_file }
-import ./descriptions { credit_transfer, one_failed }
+import ./descriptions { credit_transfer, one_failed, relayed, relayed_sheet }
 import ./machine { contents_of, with_tool, write_round }
 
 test "both files have to be readable" with scenarios {
@@ -31,6 +31,17 @@ test "a mistake in the sheet prints no report and writes nothing" with scenarios
     }
 
     expect contents_of(".") == before
+  })
+}
+
+test "a result that's added below an earlier one is refused, with both lines" with scenarios {
+  with_tool(relayed, () => {
+    write_file("r1/as-issued.txt", relayed)
+    write_file("r1/results.csv", "{relayed_sheet}T003,Alder as sender,pass,run again\n")
+    expect run_command("in --results r1") == CommandResult {
+      exit_code: 1,
+      stderr: "paycert: r1/results.csv:6: T003 for Alder as sender is already on line 4\n",
+    }
   })
 }
 
