@@ -1,9 +1,9 @@
 // Generates descriptions, and judges the written files by the spec's rules. It reads only their
-// text, as a bank would, and cases.tests works out what to expect without the program's help.
+// text, as a bank would, and model.tests works out what to expect without the program's help.
 import codec
 import csv
 import sha256
-import ./cases { Bank, Case, Cast, Event, Exchange, Message, Move, Seat, Side }
+import ./model { Bank, Case, Cast, Event, Exchange, Message, Move, Seat, Side }
 import ./parse { parse }
 
 type Files = Map<Text, Text>
@@ -147,7 +147,7 @@ fn Written.latest(self, events: [Event], is_wanted: fn(Event) -> Bool) -> Step {
 }
 
 fn Written.party(self, side: Side) -> Text {
-  if cases.bank_on(@cast, side) is some(bank) { bank.name } else { "SIM-{side.name}" }
+  if model.bank_on(@cast, side) is some(bank) { bank.name } else { "SIM-{side.name}" }
 }
 
 fn sample_for(test: Written, before: [Event], event: Event, id: Str) -> Text {
@@ -200,11 +200,11 @@ fn expect_right_frames(case: Case, files: Files, test: Written, suite: [Written]
 }
 
 fn Written.folder(self, side: Side) -> Text {
-  if cases.bank_on(@cast, side) is some(bank) { "banks/{bank.name}" } else { "simulator" }
+  if model.bank_on(@cast, side) is some(bank) { "banks/{bank.name}" } else { "simulator" }
 }
 
 fn Written.role(self, side: Side) -> Text {
-  player = if cases.bank_on(@cast, side) is some(bank) { bank.name } else { "the simulator" }
+  player = if model.bank_on(@cast, side) is some(bank) { bank.name } else { "the simulator" }
   "{player} as {side.name}"
 }
 
@@ -242,8 +242,8 @@ test "the written files keep the spec's rules" (drawn: Case) {
 
 // A Case's walks are seldom long enough for a side to miss a message, and hear of it later.
 test "a reply quotes the latest message that its sender knows of" (drawn: List<Exchange>) {
-  moves = cases.conversation(drawn)
-  [test] = read_tests(files_for(cases.describe_conversation(moves))) else panic("there's one walk")
+  moves = model.conversation(drawn)
+  [test] = read_tests(files_for(model.describe_conversation(moves))) else panic("there's one walk")
   var ids = Set<Text>()
   expect_matching(moves, test, edit ids)
 }
@@ -253,7 +253,7 @@ test "a reply quotes the latest message that its sender knows of" (drawn: List<E
 // Each move's number, line and wording.
 fn key_rows(case: Case) -> List<Text> {
   moves = case.moves()
-  lines = case.line_numbers()
+  lines = model.line_numbers(case.description())
   List.filled_by(moves.size, index => "{index + 1}|{lines[index]}|{moves[index].wording()}")
 }
 
@@ -267,7 +267,7 @@ fn sheet_rows(case: Case, tests: [Written]) -> List<Text> {
   key = key_rows(case)
   var rows: List<Text> = ["banks|test|step|number|line|transition|why left out"]
   for cast in case.casts() {
-    banks = cases.name_of(cast)
+    banks = model.name_of(cast)
     own = tests_of(tests, cast)
     for test in own {
       for at, index in test.walk { rows.push("{banks}|{test.name}|{at + 1}|{key[index]}|") }
@@ -292,7 +292,7 @@ fn summary_rows(case: Case, tests: [Written]) -> List<Text> {
   ]
   for cast in case.casts() {
     own = tests_of(tests, cast)
-    rows.push("{cases.name_of(cast)}|{own.size}|{key.size - left_out(case, own).size}")
+    rows.push("{model.name_of(cast)}|{own.size}|{key.size - left_out(case, own).size}")
   }
 
   if not untested.is_empty() { rows.append(["In no script", "No.|Line|Transition|Why"]) }
@@ -307,7 +307,7 @@ fn summary_rows(case: Case, tests: [Written]) -> List<Text> {
 // One lineup's part of coverage.txt.
 fn section_rows(case: Case, cast: Cast, tests: [Written]) -> List<Text> {
   moves = case.moves()
-  var rows: List<Text> = [cases.name_of(cast)]
+  var rows: List<Text> = [model.name_of(cast)]
   rows.push(
     if tests.is_empty() {
       "No tests: no walk from start to finish applies."
@@ -320,7 +320,7 @@ fn section_rows(case: Case, cast: Cast, tests: [Written]) -> List<Text> {
     var features = List<Text>(), numbers = List<Text>()
     for index in test.walk {
       for need in moves[index].needs {
-        if need.side is some(side) and cases.bank_on(cast, side) is none { continue }
+        if need.side is some(side) and model.bank_on(cast, side) is none { continue }
         features.push_unique(need.wording())
       }
 
@@ -351,7 +351,7 @@ test "the reports say just what the scripts cover, and why the rest is left out"
   rows.append(key_rows(case))
   rows.push("Below, * marks a transition that no other test in its table covers.")
   for cast in case.casts() { rows.append(section_rows(case, cast, tests_of(tests, cast))) }
-  expect cases.read_rows(files.get("coverage.txt") else "") == rows
+  expect model.read_rows(files.get("coverage.txt") else "") == rows
 }
 
 test "the sheet has a row for each script in a bank's folder" (drawn: Case) {
@@ -359,7 +359,7 @@ test "the sheet has a row for each script in a bank's folder" (drawn: Case) {
   code = codec.hex(sha256.sha256(files.get("as-issued.txt") else ""))[..12]
   var rows: List<Text> = ["test|bank|result|note (issue {code})"]
   for test in read_tests(files) {
-    for seat in test.cast { rows.push("{test.name}|{cases.name_of([seat])}||") }
+    for seat in test.cast { rows.push("{test.name}|{model.name_of([seat])}||") }
   }
 
   expect csv.rows(files.get("results.csv") else "", ',').map(row => row.join("|")) == rows

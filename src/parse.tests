@@ -1,4 +1,4 @@
-import ./cases { Case }
+import ./model { Case }
 
 // Seven lines, so a line that's added to them is line 8.
 const declarations = """

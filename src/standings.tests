@@ -2,7 +2,7 @@
 // results back. The model compares the written scripts as a person would, by their text.
 import csv
 import ./bundle
-import ./cases { Case, Side }
+import ./model { Case, Side }
 import ./parse { parse }
 import ./plan
 import ./remaining
@@ -79,7 +79,7 @@ fn counted(issued: [Line], line: Line) -> Line {
 fn standing_rows(case: Case, title: Str, lines: [Line]) -> List<Text> {
   var banks = List<Text>()
   for cast in case.casts().filter(cast => cast.size == 1) {
-    own = lines.filter(line => line.bank == cases.name_of(cast)).map(line => line.result)
+    own = lines.filter(line => line.bank == model.name_of(cast)).map(line => line.result)
     standing = if own.is_empty() {
       "no tests"
     } else if own.all(word => word == "pass") {
@@ -91,7 +91,7 @@ fn standing_rows(case: Case, title: Str, lines: [Line]) -> List<Text> {
     }
 
     counts = ["pass", "fail", ""].map(word => "{own.count(other => other == word)}")
-    banks.push("{cases.name_of(cast)}|{counts.join("|")}|{standing}")
+    banks.push("{model.name_of(cast)}|{counts.join("|")}|{standing}")
   }
 
   certified = banks.count(row => row.ends_with("|certified"))
@@ -121,9 +121,7 @@ fn uncounted_rows(issued: [Line], present: [Line]) -> List<Text> {
 
 // The moves that no bank or pairing can take on a way from the start to a finish.
 fn untested_rows(case: Case, description: Str) -> List<Text> {
-  lines = description.lines()
-  numbers =
-    List.filled_by(lines.size, at => at + 1).filter(line => lines[line - 1].contains(" -> "))
+  numbers = model.line_numbers(description)
   lengths = case.casts().map(cast => case.shortest(cast))
   var rows = List<Text>()
   for index, move in case.moves() {
@@ -140,7 +138,7 @@ fn printed_rows(description: Str, carried: Carried) -> List<Text> {
   scheme = parse(description)
   text = write(scheme, plan.plan(scheme), carried)
   expect not text.contains(" \n")
-  cases.read_rows(text)
+  model.read_rows(text)
 }
 
 // What's entered for a script. Most pass, so that banks are often certified.

@@ -178,10 +178,10 @@ fn payment_lines(moves: [Move]) -> List<Text> {
   lines
 }
 
-// The line of the description that each move is on.
-pub fn Case.line_numbers(self) -> List<Int> {
+// The line that each move is on, in a case's description or an edited copy of it.
+pub fn line_numbers(description: Str) -> List<Int> {
   var numbers = List<Int>()
-  for at, line in @description().lines() {
+  for at, line in description.lines() {
     if line.contains(" -> ") { numbers.push(at + 1) }
   }
 
