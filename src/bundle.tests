@@ -3,28 +3,15 @@
 import codec
 import csv
 import sha256
+import ./folders { Files, files_for, is_script }
 import ./model { Bank, Case, Cast, Event, Exchange, Message, Move, Seat, Side }
 import ./parse { parse }
-
-type Files = Map<Text, Text>
 
 // A numbered step of a script, with the lines below it.
 data Step { order: Text, id: Text = "", path: Text = "", sample: Text = "", move: Int? = none }
 
 // A test, as its files show it. It has a script for each side, and `walk` lists its moves.
 data Written { name: Text, cast: Cast, scripts: List<List<Step>>, walk: List<Int> }
-
-fn files_for(description: Str) -> Files {
-  scheme = parse(description)
-  suites = plan.plan(scheme)
-  var files: Files = Map()
-  _ = each_file(description, scheme, suites, sheet.blank(scheme, suites), none, (path, text) => {
-    expect not files.has(path)
-    files[path] = text
-  })
-
-  files
-}
 
 fn read_script(files: Files, folder: Str, name: Str) -> List<Step> {
   var steps = List<Step>()
@@ -68,7 +55,7 @@ fn read_test(files: Files, name: Str) -> Written {
 
 // The tests, which have to be numbered from T001 with no gaps.
 fn read_tests(files: Files) -> List<Written> {
-  script_count = files.count((path, _) => path.contains("/T") and not path.contains("/messages/"))
+  script_count = files.count((path, _) => is_script(path))
   expect script_count % Side.all.size == 0
   List.filled_by(script_count / Side.all.size, at => read_test(files, "T{(at + 1).zero_pad(3)}"))
 }

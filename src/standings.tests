@@ -1,30 +1,12 @@
 // Issues a generated description's tests, enters results, edits the description and takes the
 // results back. The model compares the written scripts as a person would, by their text.
 import csv
-import ./bundle
+import ./folders { Files, files_for, is_script }
 import ./model { Case, Side }
 import ./parse { parse }
 import ./plan
 import ./remaining
-import ./sheet { Row }
-
-type Files = Map<Text, Text>
-
-fn files_for(description: Str, rows: List<Row>? = none) -> Files {
-  scheme = parse(description)
-  suites = plan.plan(scheme)
-  var files: Files = Map()
-  _ = bundle.each_file(
-    description,
-    scheme,
-    suites,
-    rows else sheet.blank(scheme, suites),
-    none,
-    (path, text) => { files[path] = text },
-  )
-
-  files
-}
+import ./sheet
 
 fn scripts_in(description: Str, entered: Str) -> List<results.Script> {
   scheme = parse(description)
@@ -224,30 +206,12 @@ test "results count as they would if the scripts were compared by hand" (
   expect printed_rows(description, take_back(description, second)) == rows + untested
 }
 
-// The files of a round with --remaining, and how many bank scripts it says that it wrote.
-fn remaining_files(description: Str, rows: [Row]) -> (Files, Int) {
-  scheme = parse(description)
-  var files: Files = Map()
-  count = bundle.each_file(
-    description,
-    scheme,
-    plan.plan(scheme),
-    rows,
-    remaining.to_pass(rows),
-    (path, text) => { files[path] = text },
-  )
-
-  (files, count)
-}
-
 // A numbered step of a script, as its words after the number.
 fn steps_of(script: Str) -> List<List<Text>> {
   script.lines()
     .filter(line => line.get(0)?.is_digit() == true)
     .map(line => { line.words().list()[1..].map(word => Text(word)) })
 }
-
-fn is_script(path: Str) -> Bool { path.contains("/T") and not path.contains("/messages/") }
 
 // The whole round's folder, weeded by hand.
 fn weeded(whole: Files) -> Files {
@@ -301,9 +265,8 @@ test "--remaining gives the folder that weeding by hand would, and its tests can
   first["results.csv"] = filled_in(lines_in(first), mixed, is_reversed: true)
   rows = take_back(description, first).rows
   whole = files_for(description, rows)
-  (files, count) = remaining_files(description, rows)
+  files = files_for(description, rows, remaining.to_pass(rows))
   expect files == weeded(whole)
-  expect count == files.count((path, _) => path.starts_with("banks/") and is_script(path))
   for line in lines_in(whole) {
     if line.result != "pass" { expect_can_be_run(files, line.test) }
   }

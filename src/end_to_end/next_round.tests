@@ -2,6 +2,7 @@
 import file_details
 import io
 import server/scenarios { CommandResult, read_file, run_command, write_file }
+import ../folders { is_script }
 import ./descriptions {
   all_passed, credit_transfer, one_failed, paired, relayed, relayed_sheet, with_retry,
 }
@@ -90,7 +91,7 @@ fn write_remaining(count: Str) -> List<Text> {
 
   written = contents_of("r2")
   for (name, text) in written { expect text == read_file("full/{name}") }
-  written.map(file => file.0).filter(name => name.contains("/T") and not name.contains("messages/"))
+  written.map(file => file.0).filter(name => is_script(name))
 }
 
 const four_files: List<Text> = ["as-issued.txt", "coverage.csv", "coverage.txt", "results.csv"]
