@@ -159,6 +159,17 @@ pub fn Case.description(self) -> Text {
   (lines + payment_lines(@moves())).join("\n")
 }
 
+// The description with a title, and with only one side's checks or none. The checks tell each
+// transition from every other, so without them some scripts are the same.
+pub fn describe(case: Case, title: Str, checked: Side?) -> Text {
+  lines = case.description().lines().map(line => Text(line)).filter(line => {
+    not line.starts_with("check")
+      or (checked is some(side) and line.starts_with("check {side.name}"))
+  })
+
+  "title {title}\n{lines.join("\n")}"
+}
+
 // Every side is told to check each transition's position, so a script shows which ones it takes.
 fn payment_lines(moves: [Move]) -> List<Text> {
   var lines = List<Text>()
