@@ -1,8 +1,9 @@
 // Lays out the files of a run. Each player's folder has all that the player needs.
-import ./plan { Suite, Test }
+import ./plan { Test }
 import ./references
 import ./remaining { ToPass }
 import ./report
+import ./round { Round }
 import ./samples
 import ./scheme { Scheme }
 import ./scripts
@@ -12,33 +13,28 @@ import ./walks
 // Passes `save` each file's path and text, one at a time, since together they can be large.
 // Given `to_pass`, it saves only the scripts that those need. Returns how many are for banks.
 pub fn each_file<E>(
-  description: Str,
-  scheme: Scheme,
-  suites: [Suite],
+  round: Round,
   rows: [Row],
   to_pass: ToPass?,
   save: fn(Str, Str) fails E,
 ) -> Int {
-  proved require references.are_all_met(scheme)
-  proved require every suite in suites { plan.is_sound(scheme, suite) }
-
-  save("coverage.txt", report.coverage(scheme, suites))
-  save("coverage.csv", report.spreadsheet(scheme, suites))
-  save(sheet.description_name, description)
-  save(sheet.file_name, sheet.write(description, rows))
+  save("coverage.txt", report.coverage(round))
+  save("coverage.csv", report.spreadsheet(round))
+  save(sheet.description_name, round.description)
+  save(sheet.file_name, sheet.write(round.description, rows))
   var bank_scripts = 0
-  for suite in suites {
+  for suite in round.suites {
     unique = walks.unique_edges(suite.walks)
     for at in 0..suite.walks.size {
-      test = suite.test_at(at, scheme, unique)
+      test = suite.test_at(at, round.scheme, unique)
       sides = if to_pass is some(due) {
-        remaining.sides_to_write(scheme, test, due)
+        remaining.sides_to_write(round.scheme, test, due)
       } else {
-        scheme.sides
+        round.scheme.sides
       }
 
       if sides.is_empty() { continue }
-      for path, text in files_of(scheme, test, sides) { save(path, text) }
+      for path, text in files_of(round.scheme, test, sides) { save(path, text) }
       bank_scripts += sides.count(side => test.bank(side) is not none)
     }
   }

@@ -1,7 +1,8 @@
 // Tells which scripts are the same, whatever their numbers.
 import sha256
-import ./plan { Suite, Test }
+import ./plan { Test }
 import ./references
+import ./round { Round }
 import ./samples { Sample }
 import ./scheme { Scheme, Seat }
 import ./scripts
@@ -15,19 +16,16 @@ const any_number = "\u{1}"
 const before_sample = "\u{2}"
 
 // The fingerprint of each bank's script, by its test's name and its seat.
-pub fn of_scripts(scheme: Scheme, suites: [Suite]) -> Map<(Text, Seat), Fingerprint> {
-  proved require references.are_all_met(scheme)
-  proved require every suite in suites { plan.is_sound(scheme, suite) }
-
+pub fn of_scripts(round: Round) -> Map<(Text, Seat), Fingerprint> {
   var found = Map<(Text, Seat), Fingerprint>()
-  for suite in suites {
+  for suite in round.suites {
     for at in 0..suite.walks.size {
       // With no transition that's its own, the test has no lines on what it's there to cover.
-      test = Test { ..suite.test_at(at, scheme, unique: Set()), name: any_number }
-      proof references.are_met_on_the_way(scheme, test.steps)
-      messages = samples.for_test(scheme, test)
+      test = Test { ..suite.test_at(at, round.scheme, unique: Set()), name: any_number }
+      proof references.are_met_on_the_way(round.scheme, test.steps)
+      messages = samples.for_test(round.scheme, test)
       for seat in suite.lineup {
-        found[(suite.test_name(at), seat)] = of_script(scheme, test, messages, seat.side)
+        found[(suite.test_name(at), seat)] = of_script(round.scheme, test, messages, seat.side)
       }
     }
   }

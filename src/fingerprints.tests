@@ -1,5 +1,3 @@
-import ./parse { parse }
-
 const description = """
   title Small payment
   sides payer, hub, payee
@@ -22,10 +20,7 @@ const description = """
   passed -> paid: hub sends status to payer
   """
 
-fn fingerprints_of(text: Str) -> Map<(Text, Seat), Fingerprint> {
-  scheme = parse(text)
-  of_scripts(scheme, plan.plan(scheme))
-}
+fn fingerprints_of(text: Str) -> Map<(Text, Seat), Fingerprint> { of_scripts(Round(text)) }
 
 // Whether Ash's one script is still issued, under any number, after this edit.
 fn survives(before: Str, after: Str) -> Bool {

@@ -1,10 +1,9 @@
 // Helpers that write a round's folder in memory, read it as a person would and fill in its sheet.
 import csv
 import ./bundle
-import ./parse { parse }
-import ./plan
 import ./remaining { ToPass }
 import ./results { Carried }
+import ./round { Round }
 import ./sheet { Row }
 
 // Each file's text, by its path in the folder.
@@ -15,11 +14,9 @@ pub fn is_script(path: Str) -> Bool { path.contains("/T") and not path.contains(
 // The folder that's written, with a blank sheet unless it's given the rows. This also checks that
 // no path is written twice, and that the count which --remaining prints is right.
 pub fn files_for(description: Str, rows: List<Row>? = none, to_pass: ToPass? = none) -> Files {
-  scheme = parse(description)
-  suites = plan.plan(scheme)
-  on_sheet = rows else sheet.blank(scheme, suites)
+  round = Round(description)
   var files: Files = Map()
-  count = bundle.each_file(description, scheme, suites, on_sheet, to_pass, (path, text) => {
+  count = bundle.each_file(round, rows else sheet.blank(round), to_pass, (path, text) => {
     expect not files.has(path)
     files[path] = text
   })
@@ -87,7 +84,6 @@ pub fn take_back(description: Str, files: Files) -> Carried {
 }
 
 fn scripts_in(description: Str, entered: Str) -> List<results.Script> {
-  scheme = parse(description)
-  suites = plan.plan(scheme)
-  results.scripts_for(sheet.read(entered, description, sheet.blank(scheme, suites)), scheme, suites)
+  round = Round(description)
+  results.scripts_for(sheet.read(entered, description, sheet.blank(round)), round)
 }

@@ -10,12 +10,10 @@ import io
 import system
 import ./bundle
 import ./parse { Mistake }
-import ./plan { Suite }
-import ./references
 import ./remaining { ToPass }
 import ./report
 import ./results { Carried, Script }
-import ./scheme { Scheme }
+import ./round { Round }
 import ./sheet { Row }
 import ./standings
 
@@ -40,32 +38,21 @@ data FolderMistake { file_name: Text, mistake: Mistake }
 fn read_issued(folder: Path) -> List<Script> {
   description = io.read_text("{folder}/{sheet.description_name}")
   entered = io.read_text("{folder}/{sheet.file_name}")
-  scheme = parse.parse(description) catch mistake {
+  round = Round(description) catch mistake {
     fail FolderMistake { file_name: sheet.description_name, mistake }
   }
 
-  suites = plan.plan(scheme)
-  rows = sheet.read(entered, description, sheet.blank(scheme, suites)) catch mistake {
+  rows = sheet.read(entered, round.description, sheet.blank(round)) catch mistake {
     fail FolderMistake { file_name: sheet.file_name, mistake }
   }
 
-  results.scripts_for(rows, scheme, suites)
+  results.scripts_for(rows, round)
 }
 
 // The folder appears whole or not at all. One that has files is refused, since adding to it could
 // leave a bank with a stale script, and replacing it could lose someone's test results.
 // Returns how many scripts are in the banks' folders.
-fn save_bundle(
-  folder: Path,
-  description: Str,
-  scheme: Scheme,
-  suites: [Suite],
-  rows: [Row],
-  to_pass: ToPass?,
-) -> Int {
-  proved require references.are_all_met(scheme)
-  proved require every suite in suites { plan.is_sound(scheme, suite) }
-
+fn save_bundle(folder: Path, round: Round, rows: [Row], to_pass: ToPass?) -> Int {
   options = system.TreeOptions {
     max_total_bytes: Size.largest(),
     max_entries: Size.largest(),
@@ -75,7 +62,7 @@ fn save_bundle(
 
   var bank_scripts = 0
   file_trees.save_tree_with(folder, options, (edit tree) => {
-    bank_scripts = bundle.each_file(description, scheme, suites, rows, to_pass, (path, text) => {
+    bank_scripts = bundle.each_file(round, rows, to_pass, (path, text) => {
       tree.add_file(path, add => add(text))
     })
   })
@@ -126,20 +113,19 @@ fn print_report(text: Str) { io.with_stdout(print => print(text)) }
 fn main() -> u8 {
   // Whatever the options are, the report lists what's in no script.
   claim before print_report(text) {
-    any plan.plan(scheme) returned suites { text.contains(report.untested_section(scheme, suites)) }
+    any Round.new(_) returned round { text.contains(report.untested_section(round)) }
   }
 
   claim never uses Stdout except [print_report, cli.read, cli.report]
 
   options = cli.read<Options>("paycert", reject_repeats: true) catch e { return cli.report(e) }
   text = io.read_text(options.file.path()) catch e { return report_error(2, "{e}") }
-  scheme = parse.parse(text) catch mistake { return report_mistake(options.file.text(), mistake) }
+  round = Round(text) catch mistake { return report_mistake(options.file.text(), mistake) }
 
-  for warning in scheme.warnings {
+  for warning in round.scheme.warnings {
     _ = report_error(0, "{options.file.text()}:{warning.line}: warning: {warning.message}")
   }
 
-  suites = plan.plan(scheme)
   var carried: Carried? = none
   if options.results is some(folder) {
     issued = read_issued(folder.path()) catch e {
@@ -150,7 +136,7 @@ fn main() -> u8 {
       }
     }
 
-    present = results.scripts_for(sheet.blank(scheme, suites), scheme, suites)
+    present = results.scripts_for(sheet.blank(round), round)
     carried = results.carry(issued, present)
   }
 
@@ -161,9 +147,9 @@ fn main() -> u8 {
       return report_error(3, "can't write {folder.text()}: {why}")
     }
 
-    rows = if carried is some(counted) { counted.rows } else { sheet.blank(scheme, suites) }
+    rows = if carried is some(counted) { counted.rows } else { sheet.blank(round) }
     to_pass = if options.remaining { some(remaining.to_pass(rows)) } else { none }
-    written = save_bundle(folder.path(), text, scheme, suites, rows, to_pass) catch e {
+    written = save_bundle(folder.path(), round, rows, to_pass) catch e {
       return report_error(3, "can't write {folder.text()}: {why_not_saved(folder.path(), e)}")
     }
 
@@ -173,11 +159,11 @@ fn main() -> u8 {
   }
 
   printed = if carried is some(counted) {
-    standings.write(scheme, suites, counted) + last_lines
+    standings.write(round, counted) + last_lines
   } else if options.out is not none {
-    report.summary(scheme, suites)
+    report.summary(round)
   } else {
-    report.coverage(scheme, suites)
+    report.coverage(round)
   }
 
   print_report(printed) catch e { return report_error(3, "the output is incomplete: {e}") }

@@ -2,48 +2,50 @@
 import csv
 import unicode
 import ./plan { Reason, Suite }
+import ./round { Round }
 import ./scheme { Lineup, Scheme }
 import ./walks { Walk }
 
 pub fn lineup_name(lineup: Lineup) -> Text { lineup.map(seat => seat.wording()).join(", ") }
 
 // How many tests each lineup has, and the transitions that are in none of them.
-pub fn summary(scheme: Scheme, suites: [Suite]) -> Text {
-  claim result.contains(untested_section(scheme, suites))
+pub fn summary(round: Round) -> Text {
+  claim result.contains(untested_section(round))
 
-  total = scheme.transitions.size
-  covered = (total - in_no_script(scheme, suites).size).with_commas()
-  tests = suites.sum(suite => suite.walks.size).with_noun("test", "tests")
-  rows: List<List<Text>> = suites.map(suite => [
+  total = round.scheme.transitions.size
+  covered = (total - in_no_script(round).size).with_commas()
+  tests = round.suites.sum(suite => suite.walks.size).with_noun("test", "tests")
+  rows: List<List<Text>> = round.suites.map(suite => [
     lineup_name(suite.lineup),
     suite.walks.size.with_commas(),
     (total - suite.omissions.size).with_commas(),
   ])
 
-  var text = "{scheme.title}\n"
+  var text = "{round.scheme.title}\n"
   text += "{tests}, covering {covered} of {total.with_noun("transition", "transitions")}\n\n"
   text += table_of(["Banks", "Tests", "Transitions"], rows)
-  text + untested_section(scheme, suites)
+  text + untested_section(round)
 }
 
 // Every report has this, after a blank line. It's empty if each transition is in a script.
-pub fn untested_section(scheme: Scheme, suites: [Suite]) -> Text {
-  claim result.is_empty() == every index in 0..scheme.transitions.size { is_tested(suites, index) }
+pub fn untested_section(round: Round) -> Text {
+  claim result.is_empty()
+    == every index in 0..round.scheme.transitions.size { is_tested(round.suites, index) }
 
-  rows = untested_rows(scheme, suites)
+  rows = untested_rows(round)
   if rows.is_empty() { return "" }
   "\nIn no script\n{table_of(["No.", "Line", "Transition", "Why"], rows)}"
 }
 
 // The summary, a key to the transitions' numbers, and a table of each lineup's tests.
-pub fn coverage(scheme: Scheme, suites: [Suite]) -> Text {
-  claim result.contains(untested_section(scheme, suites))
+pub fn coverage(round: Round) -> Text {
+  claim result.contains(untested_section(round))
 
-  key = List.filled_by(scheme.transitions.size, index => transition_row(scheme, index))
-  var text = summary(scheme, suites)
+  key = List.filled_by(round.scheme.transitions.size, index => transition_row(round.scheme, index))
+  var text = summary(round)
   text += "\nTransitions\n{table_of(["No.", "Line", "Transition"], key)}"
   text += "\nBelow, * marks a transition that no other test in its table covers.\n"
-  for suite in suites { text += "\n{suite_section(scheme, suite)}" }
+  for suite in round.suites { text += "\n{suite_section(round.scheme, suite)}" }
   text
 }
 
@@ -53,22 +55,24 @@ fn transition_row(scheme: Scheme, index: Size) -> List<Text> {
 }
 
 // The transitions that no test takes, in order.
-fn in_no_script(scheme: Scheme, suites: [Suite]) -> List<Size> {
-  claim every index in result { index < scheme.transitions.size }
-  claim every index in 0..scheme.transitions.size { result.has(index) != is_tested(suites, index) }
+fn in_no_script(round: Round) -> List<Size> {
+  claim every index in result { index < round.scheme.transitions.size }
+  claim every index in 0..round.scheme.transitions.size {
+    result.has(index) != is_tested(round.suites, index)
+  }
 
   // None comes twice, so the headline can count them.
   claim every at in 1..result.size { result[at - 1] < result[at] }
 
   var tested = Set<Size>()
-  for at, suite in suites {
-    invariant every index: Size { tested.has(index) == is_tested(suites[..at], index) }
+  for at, suite in round.suites {
+    invariant every index: Size { tested.has(index) == is_tested(round.suites[..at], index) }
 
     tested.add_all(walks.edges_of(suite.walks))
   }
 
   var untested = List<Size>()
-  for index in 0..scheme.transitions.size {
+  for index in 0..round.scheme.transitions.size {
     invariant every other: Size {
       untested.has(other) == (other < index and not tested.has(other))
     }
@@ -83,22 +87,22 @@ spec fn is_tested(suites: [Suite], index: Int) -> Bool {
   suites.any(suite => suite.walks.any(walk => walk.has(index)))
 }
 
-fn untested_rows(scheme: Scheme, suites: [Suite]) -> List<List<Text>> {
-  spec untested = in_no_script(scheme, suites)
+fn untested_rows(round: Round) -> List<List<Text>> {
+  spec untested = in_no_script(round)
   claim result.size == untested.size
   claim every at, row in result { row.first() == "{untested[at] + 1}" }
 
   // A fault in the scheme itself is the same for every lineup, so any suite can say what it is.
-  first = suites.first() else panic("a scheme has a bank, and a bank plays a side")
+  first = round.suites.first() else panic("a scheme has a bank, and a bank plays a side")
   reasons = Map.of(first.omissions, omission => (omission.transition, omission.reason))
-  in_no_script(scheme, suites).map(index => {
+  in_no_script(round).map(index => {
     reason = reasons.get(index) else panic("a suite lists each transition that it leaves out")
     why = match reason {
       :unreachable | :dead_end => explain(reason)
       :lacks(_, _) | :cut_off => "no bank has the features for a walk through it"
     }
 
-    transition_row(scheme, index) + [why]
+    transition_row(round.scheme, index) + [why]
   })
 }
 
@@ -146,22 +150,22 @@ fn features_of(scheme: Scheme, lineup: Lineup, walk: Walk) -> Text {
 }
 
 // The coverage again for a spreadsheet: a row for each step of each test, and for each omission.
-pub fn spreadsheet(scheme: Scheme, suites: [Suite]) -> Text {
+pub fn spreadsheet(round: Round) -> Text {
   var sheet = csv.Writer.for_people(',')
   sheet.write_row(["banks", "test", "step", "number", "line", "transition", "why left out"])
-  for suite in suites {
+  for suite in round.suites {
     banks = lineup_name(suite.lineup)
     for at, walk in suite.walks {
       for step, index in walk {
         place: List<Text> = [banks, suite.test_name(at), "{step + 1}"]
-        sheet.write_row(place + transition_row(scheme, index) + [""])
+        sheet.write_row(place + transition_row(round.scheme, index) + [""])
       }
     }
 
     for omission in suite.omissions {
       place: List<Text> = [banks, "", ""]
       sheet.write_row(
-        place + transition_row(scheme, omission.transition) + [explain(omission.reason)]
+        place + transition_row(round.scheme, omission.transition) + [explain(omission.reason)]
       )
     }
   }

@@ -1,20 +1,17 @@
 // Decides which results count for the scripts as they now read, and who is certified by them.
 import ./fingerprints { Fingerprint }
-import ./plan { Suite }
-import ./references
-import ./scheme { Scheme, Seat }
+import ./round { Round }
+import ./scheme { Seat }
 import ./sheet { Entry, Outcome, Row }
 
 // A row of a sheet, and the script that it's for.
 pub data Script { row: Row, fingerprint: Fingerprint }
 
-// The rows are those of a sheet for these suites.
-pub fn scripts_for(rows: [Row], scheme: Scheme, suites: [Suite]) -> List<Script> {
-  proved require references.are_all_met(scheme)
-  proved require every suite in suites { plan.is_sound(scheme, suite) }
+// The rows are those of a sheet for this round.
+pub fn scripts_for(rows: [Row], round: Round) -> List<Script> {
   claim result.map(script => script.row) == rows
 
-  found = fingerprints.of_scripts(scheme, suites)
+  found = fingerprints.of_scripts(round)
   rows.map(row => Script {
     row,
     fingerprint: found.get((row.test, row.seat)) else panic("each row is for a bank's script"),

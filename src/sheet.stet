@@ -5,6 +5,7 @@ import sha256
 import unicode
 import ./parse { Mistake }
 import ./plan { Suite }
+import ./round { Round }
 import ./scheme { Scheme, Seat }
 
 pub const file_name = "results.csv"
@@ -35,12 +36,12 @@ pub data Row { test: Text, seat: Seat, entry: Entry = Entry {} }
 pub fn Row.is_to_pass(self) -> Bool { @entry.outcome != :passed }
 
 // The rows of a new sheet, by test and then in the order of the sides.
-pub fn blank(scheme: Scheme, suites: [Suite]) -> List<Row> {
+pub fn blank(round: Round) -> List<Row> {
   // No bank's script is left off, since the bank could then be certified without it.
-  claim every suite in suites { has_rows(result, scheme, suite, suite.walks.size) }
+  claim every suite in round.suites { has_rows(result, round.scheme, suite, suite.walks.size) }
 
   var rows = List<Row>()
-  for suite in suites { rows.append(blank_for(scheme, suite)) }
+  for suite in round.suites { rows.append(blank_for(round.scheme, suite)) }
   rows
 }
 

@@ -1,13 +1,12 @@
 // Says who is certified, what's still to pass, which results no longer count, and what's untested.
-import ./plan { Suite }
 import ./report { table_of }
 import ./results { Carried }
-import ./scheme { Scheme }
+import ./round { Round }
 
-pub fn write(scheme: Scheme, suites: [Suite], carried: Carried) -> Text {
-  claim result.ends_with(report.untested_section(scheme, suites))
+pub fn write(round: Round, carried: Carried) -> Text {
+  claim result.ends_with(report.untested_section(round))
 
-  tallies = results.tallies(scheme.seats(), carried.rows)
+  tallies = results.tallies(round.scheme.seats(), carried.rows)
   certified = tallies.count(((_, tally)) => tally.standing() == :certified)
   banks: List<List<Text>> = tallies.map(((seat, tally)) => [
     seat.wording(),
@@ -27,7 +26,7 @@ pub fn write(scheme: Scheme, suites: [Suite], carried: Carried) -> Text {
   uncounted: List<List<Text>> =
     carried.uncounted.map(row => [row.test, row.seat.wording(), row.entry.outcome.cell])
 
-  var text = "{scheme.title}\n"
+  var text = "{round.scheme.title}\n"
   text += "{certified.with_commas()} of {tallies.size.with_commas()} certified\n\n"
   text += table_of(["Bank", "Passed", "Failed", "To run", "Standing"], banks)
   if not to_pass.is_empty() {
@@ -38,7 +37,7 @@ pub fn write(scheme: Scheme, suites: [Suite], carried: Carried) -> Text {
     text += "\nNo longer counted\n{table_of(["Was", "Bank", "Result"], uncounted)}"
   }
 
-  text + report.untested_section(scheme, suites)
+  text + report.untested_section(round)
 }
 
 // A note ends its line, and no line may end in a space.

@@ -2,8 +2,6 @@
 // results back. The model compares the written scripts as a person would, by their text.
 import ./folders { Line, Mark, files_for, filled_in, lines_in, take_back }
 import ./model { Case, Side, describe }
-import ./parse { parse }
-import ./plan
 
 fn counted(issued: [Line], line: Line) -> Line {
   same = issued.filter(other => other.reading == line.reading)
@@ -74,8 +72,7 @@ fn untested_rows(case: Case, description: Str) -> List<Text> {
 }
 
 fn printed_rows(description: Str, carried: Carried) -> List<Text> {
-  scheme = parse(description)
-  text = write(scheme, plan.plan(scheme), carried)
+  text = write(Round(description), carried)
   expect not text.contains(" \n")
   model.read_rows(text)
 }
