@@ -79,11 +79,7 @@ pub fn filled_in(lines: [Line], marks: [Mark], is_reversed: Bool) -> Text {
 
 // The results in the folder that count for this description.
 pub fn take_back(description: Str, files: Files) -> Carried {
-  issued = scripts_in(files.get("as-issued.txt") else "", files.get("results.csv") else "")
-  results.carry(issued, scripts_in(description, "test,bank,result,note"))
-}
-
-fn scripts_in(description: Str, entered: Str) -> List<results.Script> {
-  round = Round(description)
-  results.scripts_for(sheet.read(entered, description, sheet.blank(round)), round)
+  earlier = Round(files.get("as-issued.txt") else "")
+  issued = results.read_sheet(earlier, files.get("results.csv") else "")
+  results.take_back(issued, Round(description))
 }

@@ -12,7 +12,7 @@ import ./bundle
 import ./parse { Mistake }
 import ./remaining { ToPass }
 import ./report
-import ./results { Carried, Script }
+import ./results { Script }
 import ./round { Round }
 import ./sheet { Row }
 import ./standings
@@ -31,28 +31,95 @@ Options is cli.Cli {
   file as "FILE", out as "-o --out FOLDER", results as "--results FOLDER"
 }
 
-// A mistake in one of the two files of a folder of results.
-data FolderMistake { file_name: Text, mistake: Mistake }
+// Why a run ends early. Its exit code is 1 for a mistake in a file, 2 for a file that can't be read
+// and 3 for output that can't be written.
+data Stop { exit_code: u8, message: Text }
+
+fn main() -> u8 {
+  // Whatever the options are, the report lists what's in no script.
+  claim before print_report(text) {
+    any read_round(_) returned round { text.contains(report.untested_section(round)) }
+  }
+
+  claim never uses Stdout except [print_report, cli.read, cli.report]
+
+  options = cli.read<Options>("paycert", reject_repeats: true) catch e { return cli.report(e) }
+  print_report(run(options)) catch stop {
+    print_message(stop.message)
+    return stop.exit_code
+  }
+
+  0
+}
+
+// Writes any folder that's asked for, and returns the report.
+fn run(options: Options) -> Text {
+  round = read_round(options.file)
+  match (options.results, options.out) {
+    (none, none) => report.coverage(round)
+    (none, some(out)) => {
+      _ = save_bundle(out, round, sheet.blank(round), none)
+      report.summary(round)
+    }
+    (some(earlier), none) => standings.write(round, results.take_back(read_issued(earlier), round))
+    (some(earlier), some(out)) => save_next_round(out, round, earlier, options.remaining)
+  }
+}
+
+// The round that the user describes. It's too late to warn of as-issued.txt, so only this warns.
+fn read_round(file: cli.File) -> Round {
+  description = read_text(file.path())
+  round = Round(description) catch mistake { fail mistake_in(file.text(), mistake) }
+  for warning in round.scheme.warnings {
+    print_message("{file.text()}:{warning.line}: warning: {warning.message}")
+  }
+
+  round
+}
 
 // The scripts that were issued in a folder, with what its sheet has for each.
-fn read_issued(folder: Path) -> List<Script> {
-  description = io.read_text("{folder}/{sheet.description_name}")
-  entered = io.read_text("{folder}/{sheet.file_name}")
+fn read_issued(folder: cli.File) -> List<Script> {
+  description = read_text("{folder.path()}/{sheet.description_name}")
+  entered = read_text("{folder.path()}/{sheet.file_name}")
+  shown = folder.text().trim_suffix("/")
   round = Round(description) catch mistake {
-    fail FolderMistake { file_name: sheet.description_name, mistake }
+    fail mistake_in("{shown}/{sheet.description_name}", mistake)
   }
 
-  rows = sheet.read(entered, round.description, sheet.blank(round)) catch mistake {
-    fail FolderMistake { file_name: sheet.file_name, mistake }
+  results.read_sheet(round, entered) catch mistake {
+    fail mistake_in("{shown}/{sheet.file_name}", mistake)
+  }
+}
+
+fn read_text(path: Path) -> Text {
+  io.read_text(path) catch e { fail Stop { exit_code: 2, message: "{e}" } }
+}
+
+fn mistake_in(file: Str, mistake: Mistake) -> Stop {
+  place = if mistake.line is some(line) { ":{line}" } else { "" }
+  Stop { exit_code: 1, message: "{file}{place}: {mistake.message}" }
+}
+
+// Writes the round with the earlier folder's results that still count, and returns the report.
+fn save_next_round(out: cli.File, round: Round, earlier: cli.File, only_remaining: Bool) -> Text {
+  claim if succeeds { result.contains(report.untested_section(round)) }
+
+  carried = results.take_back(read_issued(earlier), round)
+  if why_not_apart(out.path(), earlier.path()) is some(why) { fail cannot_write(out, why) }
+
+  if only_remaining {
+    written = save_bundle(out, round, carried.rows, remaining.to_pass(carried.rows))
+    return standings.write_with_count(round, carried, written)
   }
 
-  results.scripts_for(rows, round)
+  _ = save_bundle(out, round, carried.rows, none)
+  standings.write(round, carried)
 }
 
 // The folder appears whole or not at all. One that has files is refused, since adding to it could
 // leave a bank with a stale script, and replacing it could lose someone's test results.
 // Returns how many scripts are in the banks' folders.
-fn save_bundle(folder: Path, round: Round, rows: [Row], to_pass: ToPass?) -> Int {
+fn save_bundle(folder: cli.File, round: Round, rows: [Row], to_pass: ToPass?) -> Int {
   options = system.TreeOptions {
     max_total_bytes: Size.largest(),
     max_entries: Size.largest(),
@@ -61,13 +128,19 @@ fn save_bundle(folder: Path, round: Round, rows: [Row], to_pass: ToPass?) -> Int
   }
 
   var bank_scripts = 0
-  file_trees.save_tree_with(folder, options, (edit tree) => {
+  file_trees.save_tree_with(folder.path(), options, (edit tree) => {
     bank_scripts = bundle.each_file(round, rows, to_pass, (path, text) => {
       tree.add_file(path, add => add(text))
     })
-  })
+  }) catch e {
+    fail cannot_write(folder, why_not_saved(folder.path(), e))
+  }
 
   bank_scripts
+}
+
+fn cannot_write(folder: cli.File, why: Str) -> Stop {
+  Stop { exit_code: 3, message: "can't write {folder.text()}: {why}" }
 }
 
 // The new folder is renamed into place, so its path has to end in a name that isn't a link's.
@@ -97,76 +170,12 @@ fn why_not_apart(folder: Path, earlier: Path) -> Text? {
   }
 }
 
-// Prints the message on standard error, with any control characters escaped, and returns the code.
-fn report_error(exit_code: u8, message: Str) -> u8 {
-  io.report(exit_code, "paycert: {system.unquoted_line(message)}")
-}
-
-fn report_mistake(file: Str, mistake: Mistake) -> u8 {
-  place = if mistake.line is some(line) { ":{line}" } else { "" }
-  report_error(1, "{file}{place}: {mistake.message}")
-}
-
 // The one way that a report is printed, so that main's claim covers them all.
-fn print_report(text: Str) { io.with_stdout(print => print(text)) }
-
-fn main() -> u8 {
-  // Whatever the options are, the report lists what's in no script.
-  claim before print_report(text) {
-    any Round.new(_) returned round { text.contains(report.untested_section(round)) }
+fn print_report(text: Str) {
+  io.with_stdout(print => print(text)) catch e {
+    fail Stop { exit_code: 3, message: "the output is incomplete: {e}" }
   }
-
-  claim never uses Stdout except [print_report, cli.read, cli.report]
-
-  options = cli.read<Options>("paycert", reject_repeats: true) catch e { return cli.report(e) }
-  text = io.read_text(options.file.path()) catch e { return report_error(2, "{e}") }
-  round = Round(text) catch mistake { return report_mistake(options.file.text(), mistake) }
-
-  for warning in round.scheme.warnings {
-    _ = report_error(0, "{options.file.text()}:{warning.line}: warning: {warning.message}")
-  }
-
-  var carried: Carried? = none
-  if options.results is some(folder) {
-    issued = read_issued(folder.path()) catch e {
-      return match e {
-        io.Error(failure) => report_error(2, "{failure}")
-        FolderMistake(found) =>
-          report_mistake("{folder.text().trim_suffix("/")}/{found.file_name}", found.mistake)
-      }
-    }
-
-    present = results.scripts_for(sheet.blank(round), round)
-    carried = results.carry(issued, present)
-  }
-
-  var last_lines = ""
-  if options.out is some(folder) {
-    if options.results is some(earlier)
-        and why_not_apart(folder.path(), earlier.path()) is some(why) {
-      return report_error(3, "can't write {folder.text()}: {why}")
-    }
-
-    rows = if carried is some(counted) { counted.rows } else { sheet.blank(round) }
-    to_pass = if options.remaining { some(remaining.to_pass(rows)) } else { none }
-    written = save_bundle(folder.path(), round, rows, to_pass) catch e {
-      return report_error(3, "can't write {folder.text()}: {why_not_saved(folder.path(), e)}")
-    }
-
-    if options.remaining {
-      last_lines = "\nBank scripts written: {written.with_commas()} of {rows.size.with_commas()}\n"
-    }
-  }
-
-  printed = if carried is some(counted) {
-    standings.write(round, counted) + last_lines
-  } else if options.out is not none {
-    report.summary(round)
-  } else {
-    report.coverage(round)
-  }
-
-  print_report(printed) catch e { return report_error(3, "the output is incomplete: {e}") }
-
-  0
 }
+
+// Prints a warning or an error on standard error, with any control characters escaped.
+fn print_message(message: Str) { Log.line("paycert: {system.unquoted_line(message)}") }

@@ -7,8 +7,18 @@ import ./sheet { Entry, Outcome, Row }
 // A row of a sheet, and the script that it's for.
 pub data Script { row: Row, fingerprint: Fingerprint }
 
+// The scripts that were issued in a round, with what the text of its sheet has for each.
+pub fn read_sheet(round: Round, text: Str) -> List<Script> {
+  scripts_for(sheet.read(text, round.description, sheet.blank(round)), round)
+}
+
+// Which of the issued scripts' results count in this round.
+pub fn take_back(issued: [Script], round: Round) -> Carried {
+  carry(issued, scripts_for(sheet.blank(round), round))
+}
+
 // The rows are those of a sheet for this round.
-pub fn scripts_for(rows: [Row], round: Round) -> List<Script> {
+fn scripts_for(rows: [Row], round: Round) -> List<Script> {
   claim result.map(script => script.row) == rows
 
   found = fingerprints.of_scripts(round)

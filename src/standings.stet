@@ -40,6 +40,14 @@ pub fn write(round: Round, carried: Carried) -> Text {
   text + report.untested_section(round)
 }
 
+// The report of --remaining, which ends with how many of the banks' scripts were written.
+pub fn write_with_count(round: Round, carried: Carried, written: Int) -> Text {
+  claim result.contains(report.untested_section(round))
+
+  count = "{written.with_commas()} of {carried.rows.size.with_commas()}"
+  write(round, carried) + "\nBank scripts written: {count}\n"
+}
+
 // A note ends its line, and no line may end in a space.
 fn on_one_line(note: Str) -> Text {
   var text = ""
