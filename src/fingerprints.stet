@@ -36,8 +36,8 @@ pub fn of_scripts(round: Round) -> Map<(Text, Seat), Fingerprint> {
 fn of_script(scheme: Scheme, test: Test, messages: [Sample?], side: Str) -> Fingerprint {
   var hash = sha256.Sha256.new()
   hash.add(scripts.below_title(scheme, test, messages, side))
-  for at, instruction in scripts.script(test.steps, side) {
-    if instruction is not :wait and messages[at] is some(sample) {
+  for at, instruction in scripts.instructions(test.steps, side) {
+    if scripts.named_sample(instruction, messages[at]) is some(sample) {
       hash.add(before_sample)
       hash.add(sample.contents)
     }

@@ -12,7 +12,7 @@ import ./bundle
 import ./parse { Mistake }
 import ./remaining { ToPass }
 import ./report
-import ./results { Script }
+import ./results { FingerprintedRow }
 import ./round { Round }
 import ./sheet { Row }
 import ./standings
@@ -77,8 +77,8 @@ fn read_round(file: cli.File) -> Round {
   round
 }
 
-// The scripts that were issued in a folder, with what its sheet has for each.
-fn read_issued(folder: cli.File) -> List<Script> {
+// A row for each script that was issued in the folder, with what its sheet has for it.
+fn read_issued(folder: cli.File) -> List<FingerprintedRow> {
   description = read_text("{folder.path()}/{sheet.description_name}")
   entered = read_text("{folder.path()}/{sheet.file_name}")
   shown = folder.text().trim_suffix("/")

@@ -60,5 +60,5 @@ fn takes_part(side: Str, event: Event) -> Bool {
 spec fn is_needed(test: Test, to_pass: ToPass, side: Text) -> Bool {
   (every seat in test.lineup { seat.side != side })
     or (any seat in test.lineup { seat.side == side and to_pass.has((test.name, seat)) })
-    or any instruction in scripts.script(test.steps, side) { instruction is not :wait }
+    or any instruction in scripts.instructions(test.steps, side) { instruction is not :wait }
 }

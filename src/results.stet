@@ -4,25 +4,25 @@ import ./round { Round }
 import ./scheme { Seat }
 import ./sheet { Entry, Outcome, Row }
 
-// A row of a sheet, and the script that it's for.
-pub data Script { row: Row, fingerprint: Fingerprint }
+// A row of a sheet, and the fingerprint of the script that it's for.
+pub data FingerprintedRow { row: Row, fingerprint: Fingerprint }
 
-// The scripts that were issued in a round, with what the text of its sheet has for each.
-pub fn read_sheet(round: Round, text: Str) -> List<Script> {
-  scripts_for(sheet.read(text, round.description, sheet.blank(round)), round)
+// A row for each script that was issued in the round, with what the sheet's text has for it.
+pub fn read_sheet(round: Round, text: Str) -> List<FingerprintedRow> {
+  with_fingerprints(sheet.read(text, round.description, sheet.blank(round)), round)
 }
 
 // Which of the issued scripts' results count in this round.
-pub fn take_back(issued: [Script], round: Round) -> Carried {
-  carry(issued, scripts_for(sheet.blank(round), round))
+pub fn take_back(issued: [FingerprintedRow], round: Round) -> Carried {
+  carry(issued, with_fingerprints(sheet.blank(round), round))
 }
 
 // The rows are those of a sheet for this round.
-fn scripts_for(rows: [Row], round: Round) -> List<Script> {
-  claim result.map(script => script.row) == rows
+fn with_fingerprints(rows: [Row], round: Round) -> List<FingerprintedRow> {
+  claim result.map(item => item.row) == rows
 
   found = fingerprints.of_scripts(round)
-  rows.map(row => Script {
+  rows.map(row => FingerprintedRow {
     row,
     fingerprint: found.get((row.test, row.seat)) else panic("each row is for a bank's script"),
   })
@@ -31,58 +31,58 @@ fn scripts_for(rows: [Row], round: Round) -> List<Script> {
 // `rows` are those of the present scripts. `uncounted` are the old ones that count for none.
 pub data Carried { rows: List<Row>, uncounted: List<Row> }
 
-pub fn carry(issued: [Script], present: [Script]) -> Carried {
+pub fn carry(issued: [FingerprintedRow], present: [FingerprintedRow]) -> Carried {
   claim result.rows.size == present.size
-  claim every at, script in present {
+  claim every at, item in present {
     row = result.rows[at]
-    row.test == script.row.test
-      and row.seat == script.row.seat
-      and counts_for(issued, script.fingerprint, row.entry)
+    row.test == item.row.test
+      and row.seat == item.row.seat
+      and counts_for(issued, item.fingerprint, row.entry)
   }
 
   // Nothing is passed unless that very script was, and no failure of it is hidden.
-  claim every at, script in present {
+  claim every at, item in present {
     (result.rows[at].entry.outcome == :passed)
-      == (was(issued, script.fingerprint, :passed) and not was(issued, script.fingerprint, :failed))
+      == (was(issued, item.fingerprint, :passed) and not was(issued, item.fingerprint, :failed))
   }
 
   // No pass or fail vanishes silently, and no other row is listed.
   claim every row: Row {
     result.uncounted.has(row)
       == (row.entry.outcome != :not_run and any earlier in issued {
-        earlier.row == row and not present.any(script => script.fingerprint == earlier.fingerprint)
+        earlier.row == row and not present.any(item => item.fingerprint == earlier.fingerprint)
       })
   }
 
   deciding = deciding_positions(issued)
-  kept = Set.of(present.map(script => script.fingerprint))
+  kept = Set.of(present.map(item => item.fingerprint))
   Carried {
-    rows: present.map(script => Row {
-      ..script.row,
-      entry: if deciding.get(script.fingerprint) is some(at) {
+    rows: present.map(item => Row {
+      ..item.row,
+      entry: if deciding.get(item.fingerprint) is some(at) {
         issued[at].row.entry
       } else {
         Entry {}
       },
     }),
     uncounted: issued
-      .filter(script => script.outcome() != :not_run and not kept.has(script.fingerprint))
-      .map(script => script.row),
+      .filter(item => item.outcome() != :not_run and not kept.has(item.fingerprint))
+      .map(item => item.row),
   }
 }
 
-fn Script.outcome(self) -> Outcome { @row.entry.outcome }
+fn FingerprintedRow.outcome(self) -> Outcome { @row.entry.outcome }
 
 // Of the scripts that are the same, the first that weighs most decides.
-fn deciding_positions(issued: [Script]) -> Map<Fingerprint, Size> {
+fn deciding_positions(issued: [FingerprintedRow]) -> Map<Fingerprint, Size> {
   claim has_deciders(issued, result)
 
   var deciding = Map<Fingerprint, Size>()
-  for at, script in issued {
+  for at, item in issued {
     invariant has_deciders(issued[..at], deciding)
 
-    edit best = deciding.get_or_insert(script.fingerprint, at)
-    if weight(script.outcome()) > weight(issued[best].outcome()) { best = at }
+    edit best = deciding.get_or_insert(item.fingerprint, at)
+    if weight(item.outcome()) > weight(issued[best].outcome()) { best = at }
   }
 
   deciding
@@ -145,14 +145,14 @@ pub fn tallies(seats: [Seat], rows: [Row]) -> List<(Seat, Tally)> {
 // What the results have to be.
 
 // Whether a script with this fingerprint has that outcome.
-spec fn was(issued: [Script], fingerprint: Fingerprint, outcome: Outcome) -> Bool {
-  any script in issued {
-    script.fingerprint == fingerprint and script.row.entry.outcome == outcome
+spec fn was(issued: [FingerprintedRow], fingerprint: Fingerprint, outcome: Outcome) -> Bool {
+  any item in issued {
+    item.fingerprint == fingerprint and item.row.entry.outcome == outcome
   }
 }
 
 // Whether the script at `at` is the first such that failed, else that passed, else the first.
-spec fn decides(issued: [Script], fingerprint: Fingerprint, at: Int) -> Bool {
+spec fn decides(issued: [FingerprintedRow], fingerprint: Fingerprint, at: Int) -> Bool {
   0 <= at < issued.size and issued[at].fingerprint == fingerprint and {
     outcome = issued[at].row.entry.outcome
     (every earlier in 0..at {
@@ -163,18 +163,18 @@ spec fn decides(issued: [Script], fingerprint: Fingerprint, at: Int) -> Bool {
   }
 }
 
-spec fn has_deciders(issued: [Script], deciding: Map<Fingerprint, Size>) -> Bool {
+spec fn has_deciders(issued: [FingerprintedRow], deciding: Map<Fingerprint, Size>) -> Bool {
   every fingerprint: Fingerprint {
     match deciding.get(fingerprint) {
       some(at) => decides(issued, fingerprint, at)
-      none => every script in issued { script.fingerprint != fingerprint }
+      none => every item in issued { item.fingerprint != fingerprint }
     }
   }
 }
 
 // Whether the entry is the deciding script's, or is blank if no such script was issued.
-spec fn counts_for(issued: [Script], fingerprint: Fingerprint, entry: Entry) -> Bool {
-  if issued.any(script => script.fingerprint == fingerprint) {
+spec fn counts_for(issued: [FingerprintedRow], fingerprint: Fingerprint, entry: Entry) -> Bool {
+  if issued.any(item => item.fingerprint == fingerprint) {
     any at in 0..issued.size {
       decides(issued, fingerprint, at) and issued[at].row.entry == entry
     }
@@ -191,10 +191,14 @@ spec fn is_tally_of(rows: [Row], seat: Seat, tally: Tally) -> Bool {
 
 // If the carried results are issued in a new folder and taken back, each script has the same entry,
 // and none is left over.
-pub proof fn carrying_changes_nothing(issued: [Script], present: [Script], reissued: [Script]) {
+pub proof fn carrying_changes_nothing(
+  issued: [FingerprintedRow],
+  present: [FingerprintedRow],
+  reissued: [FingerprintedRow],
+) {
   require reissued.size == present.size
-  require every at, script in reissued {
-    script.fingerprint == present[at].fingerprint and script.row == carry(issued, present).rows[at]
+  require every at, item in reissued {
+    item.fingerprint == present[at].fingerprint and item.row == carry(issued, present).rows[at]
   }
 
   claim carry(reissued, present).rows == carry(issued, present).rows

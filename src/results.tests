@@ -1,40 +1,41 @@
 const ash = Seat { bank: "Ash", side: "payer" }
 
-// Scripts with the same `text` are the same.
-fn script(test: Str, text: u8, outcome: Outcome = :not_run, note: Str = "") -> Script {
-  Script { row: Row { test, seat: ash, entry: Entry { outcome, note } }, fingerprint: [text; 32] }
+// Rows with the same `text` are for the same script.
+fn item(test: Str, text: u8, outcome: Outcome = :not_run, note: Str = "") -> FingerprintedRow {
+  FingerprintedRow {
+    row: Row { test, seat: ash, entry: Entry { outcome, note } },
+    fingerprint: [text; 32],
+  }
 }
 
 test "a result follows its script to a new number, and counts for no other" {
-  issued = [script("T001", 1, :passed, "log 4"), script("T002", 2, :failed, "late")]
-  expect carry(issued, [script("T001", 3), script("T002", 1), script("T003", 1)]) == Carried {
+  issued = [item("T001", 1, :passed, "log 4"), item("T002", 2, :failed, "late")]
+  expect carry(issued, [item("T001", 3), item("T002", 1), item("T003", 1)]) == Carried {
     rows: [
-      script("T001", 3).row,
-      script("T002", 1, :passed, "log 4").row,
-      script("T003", 1, :passed, "log 4").row,
+      item("T001", 3).row,
+      item("T002", 1, :passed, "log 4").row,
+      item("T003", 1, :passed, "log 4").row,
     ],
     uncounted: [issued[1].row],
   }
 }
 
 test "only a pass or a fail is listed as no longer counted" {
-  issued = [script("T001", 1, :not_run, "booked"), script("T002", 1, :passed)]
+  issued = [item("T001", 1, :not_run, "booked"), item("T002", 1, :passed)]
   expect carry(issued, []).uncounted == [issued[1].row]
 }
 
 test "of the same scripts, the first failure decides, else the first pass, else the first" {
   outcomes = [each(Outcome.all), each(Outcome.all), each(Outcome.all)]
-  issued = List.filled_by(3, at => script("T00{at}", 1, outcomes[at], "note {at}"))
+  issued = List.filled_by(3, at => item("T00{at}", 1, outcomes[at], "note {at}"))
   deciding = outcomes.find(:failed) else outcomes.find(:passed) else 0
-  expect carry(issued, [script("T009", 1)]) == Carried {
-    rows: [script("T009", 1, outcomes[deciding], "note {deciding}").row],
-    uncounted: [],
-  }
+  expect carry(issued, [item("T009", 1)])
+    == Carried { rows: [item("T009", 1, outcomes[deciding], "note {deciding}").row], uncounted: [] }
 }
 
 fn standing_of(outcomes: List<Outcome>) -> Standing {
   others: List<Row> = [Row { test: "T001", seat: Seat { bank: "Ash", side: "payee" } }]
-  rows = others + outcomes.map(outcome => script("T002", 1, outcome).row)
+  rows = others + outcomes.map(outcome => item("T002", 1, outcome).row)
   tallies([ash], rows)[0].1.standing()
 }
 

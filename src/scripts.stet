@@ -12,7 +12,7 @@ pub type Instruction =
   | act(what: Text)
   | wait
 
-pub fn script(steps: [Transition], side: Str) -> List<Instruction> {
+pub fn instructions(steps: [Transition], side: Str) -> List<Instruction> {
   steps.map(step => instruction(step.event, side))
 }
 
@@ -28,30 +28,31 @@ fn instruction(event: Event, side: Str) -> Instruction {
 
 pub proof fn scripts_match(steps: [Transition], side: Text, at: Size) {
   require at < steps.size
-  claim script(steps, side).size == steps.size
+  claim instructions(steps, side).size == steps.size
 
   // Each message of the test is sent, in its sender's script.
-  claim if steps[at].event is :send(send) { script(steps, send.from)[at] == :send(send) }
+  claim if steps[at].event is :send(send) { instructions(steps, send.from)[at] == :send(send) }
 
   // What a script sends is received or deliberately dropped in its counterpart, at the same step.
-  claim if script(steps, side)[at] is :send(send) {
+  claim if instructions(steps, side)[at] is :send(send) {
     send.from == side
       and send.to != side
-      and script(steps, send.to)[at] == if send.is_dropped { :drop(send) } else { :receive(send) }
+      and instructions(steps, send.to)[at]
+        == if send.is_dropped { :drop(send) } else { :receive(send) }
   }
 
   // No script waits for a message that's never sent, or takes one that's meant for another side.
-  claim if script(steps, side)[at] is :receive(send) | :drop(send) {
-    send.to == side and script(steps, send.from)[at] == :send(send)
+  claim if instructions(steps, side)[at] is :receive(send) | :drop(send) {
+    send.to == side and instructions(steps, send.from)[at] == :send(send)
   }
 
   // A timeout or an action is for its own side alone, and the others wait.
   claim if steps[at].event is :timeout(actor, limit) {
-    script(steps, side)[at] == if side == actor { :time_out(limit) } else { :wait }
+    instructions(steps, side)[at] == if side == actor { :time_out(limit) } else { :wait }
   }
 
   claim if steps[at].event is :action(actor, what) {
-    script(steps, side)[at] == if side == actor { :act(what) } else { :wait }
+    instructions(steps, side)[at] == if side == actor { :act(what) } else { :wait }
   }
 }
 
@@ -70,12 +71,12 @@ pub fn below_title(scheme: Scheme, test: Test, messages: [Sample?], side: Str) -
   for wording in test.purpose { text += "  {wording}\n" }
   text += "\nEvery side has the same step numbers. Begin each step when the one before is done.\n\n"
 
-  for at, instruction in script(test.steps, side) {
+  for at, instruction in instructions(test.steps, side) {
     step = test.steps[at]
     label = "{at + 1}. "
     indent = " ".repeat(label.size)
     text += "{label}{sentence(instruction, step.event)}\n"
-    if instruction is not :wait and messages[at] is some(sample) {
+    if named_sample(instruction, messages[at]) is some(sample) {
       text += "{indent}Id {sample.id}, as in {sample.path}\n"
     }
 
@@ -88,6 +89,11 @@ pub fn below_title(scheme: Scheme, test: Test, messages: [Sample?], side: Str) -
   text += "\nThe payment ends in the state {last.to}.\n"
   text
     + "You pass if each step and check went as written, and you sent and received nothing else.\n"
+}
+
+// The sample that a script names at a step. A side that waits isn't given the step's message.
+pub fn named_sample(instruction: Instruction, message: Sample?) -> read Sample? {
+  if instruction is :wait { none } else { message }
 }
 
 fn sentence(instruction: Instruction, event: Event) -> Text {
