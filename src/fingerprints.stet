@@ -1,10 +1,10 @@
 // Tells which scripts are the same, whatever their numbers.
 import sha256
-import ./plan { Test }
+import ./plan { ScriptId, Test }
 import ./references
 import ./round { Round }
 import ./samples { Sample }
-import ./scheme { Scheme, Seat }
+import ./scheme { Scheme }
 import ./scripts
 
 // A digest of a script's text and its own samples, which together can be large. It leaves out the
@@ -15,9 +15,9 @@ pub type Fingerprint = [u8; 32]
 const any_number = "\u{1}"
 const before_sample = "\u{2}"
 
-// The fingerprint of each bank's script, by its test's name and its seat.
-pub fn of_scripts(round: Round) -> Map<(Text, Seat), Fingerprint> {
-  var found = Map<(Text, Seat), Fingerprint>()
+// The fingerprint of each bank's script.
+pub fn of_scripts(round: Round) -> Map<ScriptId, Fingerprint> {
+  var found = Map<ScriptId, Fingerprint>()
   for suite in round.suites {
     for at in 0..suite.walks.size {
       // With no transition that's its own, the test has no lines on what it's there to cover.
@@ -25,7 +25,8 @@ pub fn of_scripts(round: Round) -> Map<(Text, Seat), Fingerprint> {
       proof references.are_met_on_the_way(round.scheme, test.steps)
       messages = samples.for_test(round.scheme, test)
       for seat in suite.lineup {
-        found[(suite.test_name(at), seat)] = of_script(round.scheme, test, messages, seat.side)
+        script = ScriptId { test: suite.test_name(at), seat }
+        found[script] = of_script(round.scheme, test, messages, seat.side)
       }
     }
   }

@@ -1,3 +1,5 @@
+import ./scheme { Seat }
+
 const description = """
   title Small payment
   sides payer, hub, payee
@@ -20,12 +22,14 @@ const description = """
   passed -> paid: hub sends status to payer
   """
 
-fn fingerprints_of(text: Str) -> Map<(Text, Seat), Fingerprint> { of_scripts(Round(text)) }
+const of_ash = ScriptId { test: "T001", seat: Seat { bank: "Ash", side: "payer" } }
+
+fn fingerprints_of(text: Str) -> Map<ScriptId, Fingerprint> { of_scripts(Round(text)) }
 
 // Whether Ash's one script is still issued, under any number, after this edit.
 fn survives(before: Str, after: Str) -> Bool {
   expect description.contains(before)
-  issued = fingerprints_of(description).get(("T001", Seat { bank: "Ash", side: "payer" }))
+  issued = fingerprints_of(description).get(of_ash)
   fingerprints_of(description.replace(before, after)).any((_, found) => issued == found)
 }
 
@@ -59,8 +63,7 @@ test "a script differs if any of its own text or samples does" {
 test "a line that moves from one sample to the next is a change" {
   first = description.replace("unlike T001", "unlike T001\n| moved")
   second = description.replace("message status", "message status\n| moved")
-  key = (Text("T001"), Seat { bank: "Ash", side: "payer" })
-  expect fingerprints_of(first).get(key) != fingerprints_of(second).get(key)
+  expect fingerprints_of(first).get(of_ash) != fingerprints_of(second).get(of_ash)
 }
 
 test "a paired script isn't the one that's played with the simulator" {

@@ -20,6 +20,9 @@ pub type Reason =
 // One walk of a suite, spelled out. `purpose` words the transitions that no other walk there has.
 pub data Test { name: Text, lineup: Lineup, steps: List<Transition>, purpose: List<Text> }
 
+// Which of a round's scripts is meant: the one that a bank gets for its side of a test.
+pub data ScriptId { test: Text, seat: Seat }
+
 pub fn Suite.test_name(self, at: Size) -> Text { "T{(@first_number + at).zero_pad(3)}" }
 
 // `unique` has the transitions that only one of the suite's walks takes.

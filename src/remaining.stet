@@ -1,34 +1,34 @@
 // Decides which scripts a round needs, if it's only for what the banks have still to pass.
-import ./plan { Test }
-import ./scheme { Event, Scheme, Seat }
+import ./plan { ScriptId, Test }
+import ./scheme { Event, Scheme }
 import ./scripts
 import ./sheet { Row }
 
-// Banks' scripts, each by its test's name and its seat.
-pub type ToPass = Set<(Text, Seat)>
+// The scripts that the banks have still to pass.
+pub type ToPass = Set<ScriptId>
 
 pub fn to_pass(rows: [Row]) -> ToPass {
-  claim every name: Text, seat: Seat {
-    result.has((name, seat)) == any row in rows {
-      row.test == name and row.seat == seat and row.entry.outcome != :passed
-    }
+  claim every script: ScriptId {
+    result.has(script) == any row in rows { row.script == script and row.entry.outcome != :passed }
   }
 
-  Set.of(rows.filter(row => row.is_to_pass()).map(row => (row.test, row.seat)))
+  Set.of(rows.filter(row => row.is_to_pass()).map(row => row.script))
 }
 
 // The sides whose scripts are written, which is none unless a bank has still to pass the test.
 // A bank that has passed is needed again if it takes part in a step, since its partner would
 // otherwise wait for something that nobody does.
 pub fn sides_to_write(scheme: Scheme, test: Test, to_pass: ToPass) -> List<Text> {
-  spec is_to_run = any seat in test.lineup { to_pass.has((test.name, seat)) }
+  spec is_to_run = any seat in test.lineup { to_pass.has(ScriptId { test: test.name, seat }) }
   claim every side: Text {
     result.has(side) == (is_to_run and scheme.sides.has(side) and is_needed(test, to_pass, side))
   }
 
   // No script that a bank has still to pass is left out.
   claim every seat in test.lineup {
-    if to_pass.has((test.name, seat)) and scheme.sides.has(seat.side) { result.has(seat.side) }
+    if to_pass.has(ScriptId { test: test.name, seat }) and scheme.sides.has(seat.side) {
+      result.has(seat.side)
+    }
   }
 
   // If anyone gets a script, so do both ends of every message.
@@ -39,7 +39,7 @@ pub fn sides_to_write(scheme: Scheme, test: Test, to_pass: ToPass) -> List<Text>
     }
   }
 
-  due = test.lineup.filter(seat => to_pass.has((test.name, seat)))
+  due = test.lineup.filter(seat => to_pass.has(ScriptId { test: test.name, seat }))
   if due.is_empty() { return [] }
 
   scheme.sides.filter(side => {
@@ -59,6 +59,8 @@ fn takes_part(side: Str, event: Event) -> Bool {
 // Whether the side is the simulator's, is still to pass, or is told to do more than wait.
 spec fn is_needed(test: Test, to_pass: ToPass, side: Text) -> Bool {
   (every seat in test.lineup { seat.side != side })
-    or (any seat in test.lineup { seat.side == side and to_pass.has((test.name, seat)) })
+    or (any seat in test.lineup {
+      seat.side == side and to_pass.has(ScriptId { test: test.name, seat })
+    })
     or any instruction in scripts.instructions(test.steps, side) { instruction is not :wait }
 }

@@ -2,6 +2,7 @@ import ./folders { Files, Mark, files_for, filled_in, is_script, lines_in, take_
 import ./model { Case, describe }
 import ./parse { parse }
 import ./plan
+import ./scheme { Seat }
 import ./sheet { Entry, Outcome }
 
 const ash = Seat { bank: "Ash", side: "payer" }
@@ -20,10 +21,10 @@ fn sides_for(event: Str, of_ash: Outcome, of_elm: Outcome) -> List<Text> {
     new -> done: {event}
     """)
   rows: List<Row> = [
-    Row { test: "T001", seat: ash },
-    Row { test: "T002", seat: elm },
-    Row { test: "T003", seat: ash, entry: Entry { outcome: of_ash } },
-    Row { test: "T003", seat: elm, entry: Entry { outcome: of_elm } },
+    Row { script: ScriptId { test: "T001", seat: ash } },
+    Row { script: ScriptId { test: "T002", seat: elm } },
+    Row { script: ScriptId { test: "T003", seat: ash }, entry: Entry { outcome: of_ash } },
+    Row { script: ScriptId { test: "T003", seat: elm }, entry: Entry { outcome: of_elm } },
   ]
   sides_to_write(scheme, plan.plan(scheme)[2].test_at(0, scheme, Set()), to_pass(rows))
 }

@@ -24,7 +24,7 @@ fn with_fingerprints(rows: [Row], round: Round) -> List<FingerprintedRow> {
   found = fingerprints.of_scripts(round)
   rows.map(row => FingerprintedRow {
     row,
-    fingerprint: found.get((row.test, row.seat)) else panic("each row is for a bank's script"),
+    fingerprint: found.get(row.script) else panic("each row is for a bank's script"),
   })
 }
 
@@ -35,9 +35,7 @@ pub fn carry(issued: [FingerprintedRow], present: [FingerprintedRow]) -> Carried
   claim result.rows.size == present.size
   claim every at, item in present {
     row = result.rows[at]
-    row.test == item.row.test
-      and row.seat == item.row.seat
-      and counts_for(issued, item.fingerprint, row.entry)
+    row.script == item.row.script and counts_for(issued, item.fingerprint, row.entry)
   }
 
   // Nothing is passed unless that very script was, and no failure of it is hidden.
@@ -120,8 +118,8 @@ pub fn tallies(seats: [Seat], rows: [Row]) -> List<(Seat, Tally)> {
   // A bank is certified just if it has scripts on that side, and has passed every one.
   claim every at, seat in seats {
     (result[at].1.standing() == :certified)
-      == (rows.any(row => row.seat == seat) and every row in rows {
-        if row.seat == seat { row.entry.outcome == :passed }
+      == (rows.any(row => row.script.seat == seat) and every row in rows {
+        if row.script.seat == seat { row.entry.outcome == :passed }
       })
   }
 
@@ -131,7 +129,7 @@ pub fn tallies(seats: [Seat], rows: [Row]) -> List<(Seat, Tally)> {
       is_tally_of(rows[..done], seat, counted.get(seat) else Tally {})
     }
 
-    edit tally = counted.get_or_insert(row.seat, Tally {})
+    edit tally = counted.get_or_insert(row.script.seat, Tally {})
     match row.entry.outcome {
       :passed => tally.passed += 1
       :failed => tally.failed += 1
@@ -184,9 +182,9 @@ spec fn counts_for(issued: [FingerprintedRow], fingerprint: Fingerprint, entry: 
 }
 
 spec fn is_tally_of(rows: [Row], seat: Seat, tally: Tally) -> Bool {
-  tally.passed == rows.count(row => row.seat == seat and row.entry.outcome == :passed)
-    and tally.failed == rows.count(row => row.seat == seat and row.entry.outcome == :failed)
-    and tally.to_run == rows.count(row => row.seat == seat and row.entry.outcome == :not_run)
+  tally.passed == rows.count(row => row.script.seat == seat and row.entry.outcome == :passed)
+    and tally.failed == rows.count(row => row.script.seat == seat and row.entry.outcome == :failed)
+    and tally.to_run == rows.count(row => row.script.seat == seat and row.entry.outcome == :not_run)
 }
 
 // If the carried results are issued in a new folder and taken back, each script has the same entry,

@@ -1,9 +1,11 @@
+import ./plan { ScriptId }
+
 const ash = Seat { bank: "Ash", side: "payer" }
 
 // Rows with the same `text` are for the same script.
 fn item(test: Str, text: u8, outcome: Outcome = :not_run, note: Str = "") -> FingerprintedRow {
   FingerprintedRow {
-    row: Row { test, seat: ash, entry: Entry { outcome, note } },
+    row: Row { script: ScriptId { test, seat: ash }, entry: Entry { outcome, note } },
     fingerprint: [text; 32],
   }
 }
@@ -34,7 +36,9 @@ test "of the same scripts, the first failure decides, else the first pass, else 
 }
 
 fn standing_of(outcomes: List<Outcome>) -> Standing {
-  others: List<Row> = [Row { test: "T001", seat: Seat { bank: "Ash", side: "payee" } }]
+  others: List<Row> = [
+    Row { script: ScriptId { test: "T001", seat: Seat { bank: "Ash", side: "payee" } } },
+  ]
   rows = others + outcomes.map(outcome => item("T002", 1, outcome).row)
   tallies([ash], rows)[0].1.standing()
 }

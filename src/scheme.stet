@@ -26,6 +26,12 @@ pub data Seat { side: Text, bank: Text }
 
 pub fn Seat.wording(self) -> Text { "{@bank} as {@side}" }
 
+// The seat that has this wording. No name has a space, so there's only one.
+pub fn Seat.from_wording(wording: Str) -> Seat? {
+  (bank, side) = wording.cut_text(" as ")
+  Seat { side: try side, bank }
+}
+
 // In a sample, the simulator is named by this and its side. No bank's name begins with it.
 pub const simulator_prefix = "SIM-"
 

@@ -4,7 +4,7 @@ import csv
 import sha256
 import unicode
 import ./parse { Mistake }
-import ./plan { Suite }
+import ./plan { ScriptId, Suite }
 import ./round { Round }
 import ./scheme { Scheme, Seat }
 
@@ -31,7 +31,7 @@ pub table Outcome | cell: Str {
 // What the engineer enters for a script.
 pub data Entry { outcome: Outcome = :not_run, note: Text = "" }
 
-pub data Row { test: Text, seat: Seat, entry: Entry = Entry {} }
+pub data Row { script: ScriptId, entry: Entry = Entry {} }
 
 pub fn Row.is_to_pass(self) -> Bool { @entry.outcome != :passed }
 
@@ -53,7 +53,7 @@ fn blank_for(scheme: Scheme, suite: Suite) -> List<Row> {
   for at in 0..suite.walks.size {
     invariant has_rows(rows, scheme, suite, at)
 
-    rows.append(seats.map(seat => Row { test: suite.test_name(at), seat }))
+    rows.append(seats.map(seat => Row { script: ScriptId { test: suite.test_name(at), seat } }))
   }
 
   rows
@@ -63,7 +63,12 @@ pub fn write(description: Str, rows: [Row]) -> Text {
   var sheet = csv.Writer.for_people(',')
   sheet.write_row(header_for(description))
   for row in rows {
-    sheet.write_row([row.test, row.seat.wording(), row.entry.outcome.cell, row.entry.note])
+    sheet.write_row([
+      row.script.test,
+      row.script.seat.wording(),
+      row.entry.outcome.cell,
+      row.entry.note,
+    ])
   }
 
   "\u{feff}{sheet.take_text()}"  // Excel needs the mark to read UTF-8.
@@ -81,14 +86,14 @@ pub fn read(text: Str, description: Str, take issued: List<Row>) -> List<Row> {
     fail mistake(reader, why_not_header(header))
   }
 
-  var positions = Map<(Text, Text), Size>(), lines = Map<Size, Size>()
-  for at, row in issued { positions[(row.test, row.seat.wording())] = at }
+  var positions = Map<ScriptId, Size>(), lines = Map<Size, Size>()
+  for at, row in issued { positions[row.script] = at }
   while next_cells(edit reader) is some(cells) {
     [test, bank, word, note] =
       cells else fail mistake(reader, "expected 4 cells, but there are {cells.size}")
     outcome = Outcome.all.first_where(outcome => outcome.cell.equals_no_case_ascii(word))
       else fail mistake(reader, "expected `pass`, `fail` or no result, but found `{word}`")
-    at = positions.get((test, bank))
+    at = position_of(positions, test, bank)
       else fail mistake(reader, "no test `{test}` was issued to `{bank}`")
     if lines.get(at) is some(line) {
       fail mistake(reader, "{test} for {bank} is already on line {line}")
@@ -99,6 +104,11 @@ pub fn read(text: Str, description: Str, take issued: List<Row>) -> List<Row> {
   }
 
   issued
+}
+
+// Where the script is that a row's first two cells name, if it was issued.
+fn position_of(positions: Map<ScriptId, Size>, test: Str, bank: Str) -> Size? {
+  positions.get(ScriptId { test, seat: try Seat.from_wording(bank) })
 }
 
 // This never gives the right code, since typing that in would make any sheet count.
@@ -135,7 +145,9 @@ fn mistake(reader: csv.Reader, take message: Text) -> Mistake {
 spec fn has_rows(rows: [Row], scheme: Scheme, suite: Suite, count: Size) -> Bool {
   every at in 0..count {
     every seat in suite.lineup {
-      if scheme.sides.has(seat.side) { rows.has(Row { test: suite.test_name(at), seat }) }
+      if scheme.sides.has(seat.side) {
+        rows.has(Row { script: ScriptId { test: suite.test_name(at), seat } })
+      }
     }
   }
 }

@@ -3,15 +3,20 @@ const description = "abc"
 const note_heading = "note (issue ba7816bf8f01)"
 
 const issued: List<Row> = [
-  Row { test: "T001", seat: Seat { bank: "Ash", side: "payer" } },
-  Row { test: "T002", seat: Seat { bank: "Ash", side: "payer" } },
-  Row { test: "T002", seat: Seat { bank: "Elm-2", side: "payee" } },
+  Row { script: ScriptId { test: "T001", seat: Seat { bank: "Ash", side: "payer" } } },
+  Row { script: ScriptId { test: "T002", seat: Seat { bank: "Ash", side: "payer" } } },
+  Row { script: ScriptId { test: "T002", seat: Seat { bank: "Elm-2", side: "payee" } } },
 ]
 
 fn entries_in(text: Str) -> List<Entry> { read(text, description, issued).map(row => row.entry) }
 
 test "a missing row has no result or note" {
   expect read("test,bank,result,note", description, issued) == issued
+}
+
+test "a bank and a side may both be named `as`" {
+  row = Row { script: ScriptId { test: "T001", seat: Seat { bank: "as", side: "as" } } }
+  expect read(write(description, [row]), description, [row]) == [row]
 }
 
 test "a note that's typed by hand may have quotes in it" {
@@ -28,6 +33,9 @@ test "a mistake names its row's first line" {
     ("T001,Elm-2 as payee,,", "no test `T001` was issued to `Elm-2 as payee`"),
     ("T002,Ash as payee,pass,", "no test `T002` was issued to `Ash as payee`"),
     ("T003,Ash as payer,pass,", "no test `T003` was issued to `Ash as payer`"),
+    ("T002,Ash,pass,", "no test `T002` was issued to `Ash`"),
+    ("T002,Ash as  payer,pass,", "no test `T002` was issued to `Ash as  payer`"),
+    ("T002,Ash as payer as payer,pass,", "no test `T002` was issued to `Ash as payer as payer`"),
     (",,,a stray note", "no test `` was issued to ``"),
     ("T001,Ash as payer,,", "T001 for Ash as payer is already on line 2"),
     ("T002,Ash as payer,\"fail\n\",\"late", "a quote isn't closed"),
@@ -143,9 +151,9 @@ test "a sheet reads the same however it's saved" (drawn: [Drawn; 3], style: Styl
     at = (Int(first) + 2 * step) % 3
     word = ["pass", "fail", ""][Int(entries[at].outcome)]
     result_cell: Text = if style.is_upper { word.upper_ascii() } else { word }
-    seat = issued[at].seat
+    seat = issued[at].script.seat
     lines.push(style.row([
-      issued[at].test,
+      issued[at].script.test,
       "{seat.bank} as {seat.side}",
       result_cell,
       entries[at].note,

@@ -17,14 +17,17 @@ pub fn write(round: Round, carried: Carried) -> Text {
   ])
 
   to_pass: List<List<Text>> = carried.rows.filter(row => row.is_to_pass()).map(row => [
-    row.test,
-    row.seat.wording(),
+    row.script.test,
+    row.script.seat.wording(),
     if row.entry.outcome == :failed { "failed" } else { "not run" },
     on_one_line(row.entry.note),
   ])
 
-  uncounted: List<List<Text>> =
-    carried.uncounted.map(row => [row.test, row.seat.wording(), row.entry.outcome.cell])
+  uncounted: List<List<Text>> = carried.uncounted.map(row => [
+    row.script.test,
+    row.script.seat.wording(),
+    row.entry.outcome.cell,
+  ])
 
   var text = "{round.scheme.title}\n"
   text += "{certified.with_commas()} of {tallies.size.with_commas()} certified\n\n"
