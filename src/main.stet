@@ -9,7 +9,7 @@ import file_trees
 import io
 import system
 import ./bundle
-import ./parse { Mistake }
+import ./problems { Mistake }
 import ./remaining { ToPass }
 import ./report
 import ./results { FingerprintedRow }

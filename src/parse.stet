@@ -1,13 +1,11 @@
 // Reads a description, a line at a time. README.md gives the format.
 import unicode
+import ./problems { Mistake, Warning }
 import ./references { Reference, Unmet }
 import ./scheme {
-  Bank, Check, Event, Lineup, Message, Need, Piece, Scheme, Seat, Send, Transition, Warning,
+  Bank, Check, Event, Lineup, Message, Need, Piece, Scheme, Seat, Send, Transition,
   simulator_prefix,
 }
-
-// What's wrong with a description or a sheet, and on which line if it's on one.
-pub data Mistake { line: Size?, message: Text }
 
 table Kind | is_in_file_names: Bool {
   side     | true

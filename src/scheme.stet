@@ -1,4 +1,5 @@
 // What an engineer describes. Every name in it has been declared, which parse.stet sees to.
+import ./problems { Warning }
 import ./walks { Edge, Flow }
 
 pub data Scheme {
@@ -13,9 +14,6 @@ pub data Scheme {
   transitions: List<Transition> = [],
   warnings: List<Warning> = [],
 }
-
-// A line that was accepted, but may not mean what the engineer thinks.
-pub data Warning { line: Size, message: Text }
 
 pub data Bank { sides: List<Text>, features: Set<Text> = Set() }
 

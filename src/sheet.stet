@@ -3,8 +3,8 @@ import codec
 import csv
 import sha256
 import unicode
-import ./parse { Mistake }
 import ./plan { ScriptId, Suite }
+import ./problems { Mistake }
 import ./round { Round }
 import ./scheme { Scheme, Seat }
 
