@@ -6,6 +6,7 @@ import ./scheme {
   Bank, Check, Event, Lineup, Message, Need, Piece, Scheme, Seat, Send, Transition,
   simulator_prefix,
 }
+import ./syntax { after_words, words_of }
 
 table Kind | is_in_file_names: Bool {
   side     | true
@@ -72,59 +73,47 @@ fn missing(what: Str) -> Mistake { Mistake { line: none, message: "there's no {w
 fn Parser.mistake(self, take message: Text) -> Mistake { Mistake { line: @line, message } }
 
 fn Parser.read_line(edit self, whole: Str) {
-  // Spaces at the end of a sample's line are part of it, as in a record of fixed width.
-  line = if whole.trim_start().starts_with("|") { whole.trim_start() } else { whole.trim() }
-  indent = whole.skip(0, indentation)
-  if line.is_empty() { return }
-  if line.starts_with("#") { return @read_comment(line, indent) }
-  if line.chars.any(c => c != '\t' and c.is_unsafe_to_print()) {
-    fail @mistake("the line has a control character")
+  indent = syntax.indent_of(whole)
+  match syntax.sort_line(whole, @line) {
+    :blank => {}
+    :comment(text) => @read_comment(text, indent)
+    :sample(text) => {
+      @warn_if_in_doubt()
+      @read_sample(text)
+    }
+    :detail(text, words) => {
+      @warn_if_in_doubt()
+      @read_detail(text, words)
+    }
+    :declaration(text, words) => {
+      @subject = @read_declaration(text, words)
+      @subject_indent = indent
+      @hidden_declaration = none
+    }
   }
+}
 
-  if line.strip_prefix("|") is some(sample) {
-    @warn_if_in_doubt()
-    return @read_sample(sample.trim_prefix(" "))
-  }
-
-  words = words_of(line)
-  if is_detail(words) {
-    @warn_if_in_doubt()
-  } else {
-    @subject = :nothing
-    @subject_indent = indent
-    @hidden_declaration = none
-  }
-
+// Returns what the lines of detail below it will add to.
+fn Parser.read_declaration(edit self, line: Str, words: [Str]) -> Subject {
   match words {
-    [_, "->", ..] => @read_transition(line)
-    ["title", _, ..] => {
-      if replace(edit @has_title, true) { fail @mistake("there's already a title") }
-      @scheme.title = after_words(line, 1)
-      @warn_if_remark(@scheme.title)
-    }
-    ["sides", _, ..] => for name in words[1..] {
-      @declare(:side, name)
-      @scheme.sides.push(name)
-    }
-    ["features", _, ..] => for name in words[1..] { @declare(:feature, name) }
-    ["bank", name, "plays", _, ..] => @read_bank(name, words[3..])
+    [_, "->", ..] => return @read_transition(line)
+    ["bank", name, "plays", _, ..] => return @read_bank(name, words[3..])
+    ["message", name] => return @read_message(name)
+    ["title", _, ..] => @read_title(after_words(line, 1))
+    ["sides", _, ..] => @read_sides(words[1..])
+    ["features", _, ..] => @read_features(words[1..])
     ["pair", ..] => @read_pairing(words[1..])
-    ["start", name] => {
-      if not @scheme.start.is_empty() { fail @mistake("there's already a start state") }
-      @add_state(name)
-      @scheme.start = name
-    }
-    ["states", _, ..] => for name in words[1..] { @add_state(name) }
-    ["finish", _, ..] => for name in words[1..] {
-      // A payment may end where it began.
-      if name != @scheme.start { @add_state(name) }
-      @scheme.finishes.add(name)
-    }
-    ["message", name] => {
-      @declare(:message, name)
-      @scheme.messages[name] = Message {}
-      @subject = :message(name)
-    }
+    ["start", name] => @read_start(name)
+    ["states", _, ..] => @read_states(words[1..])
+    ["finish", _, ..] => @read_finishes(words[1..])
+    else => fail @mistake(expected_form(words.first() else line))
+  }
+
+  :nothing
+}
+
+fn Parser.read_detail(edit self, line: Str, words: [Str]) {
+  match words {
     ["supports", _, ..] => @read_supports(words[1..])
     ["needs", _, .., "of", side] => @read_needs(words[1..words.size - 2], @known(:side, side))
     ["needs", _, ..] => @read_needs(words[1..], none)
@@ -133,28 +122,14 @@ fn Parser.read_line(edit self, whole: Str) {
   }
 }
 
-const indentation = ascii_set(" \t")
-
 fn Parser.read_comment(edit self, comment: Str, indent: Size) {
-  // Each of these is white space, so one that's left after trimming has text after it.
-  if unicode.trim(comment).chars.first_where(may_break_line) is some(char) {
-    fail @mistake(
-      "the comment has U+{Int(char).hex(4).upper_ascii()} with more text after it, which some "
-        + "editors show as a new line, so replace it with an ordinary line break or a space"
-    )
-  }
-
   // The comment may once have been a declaration, whose details mustn't pass to the one above.
   if @subject is :nothing | :ended(_) { return }
   if indent <= @subject_indent {
     @subject = :ended(@line)
-  } else if looks_like_subject(comment.trim_chars("#")) {
+  } else if looks_like_subject(comment) {
     @hidden_declaration = @line
   }
-}
-
-fn may_break_line(char: Char) -> Bool {
-  char is '\r' | '\u{b}' | '\u{c}' | '\u{85}' | '\u{2028}' | '\u{2029}'
 }
 
 fn looks_like_subject(text: Str) -> Bool {
@@ -177,11 +152,6 @@ fn Parser.warn_if_remark(edit self, text: Str) {
   message = "this `#` isn't a comment, and banks will see it and what follows. "
     + "A comment needs a line of its own"
   @scheme.warnings.push(Warning { line: @line, message })
-}
-
-// A transition may begin at a state that has one of these names.
-fn is_detail(words: [Str]) -> Bool {
-  words is ["supports" | "needs" | "check", ..] and words is not [_, "->", ..]
 }
 
 // The mistake of a line of detail that has no subject of the right kind.
@@ -208,7 +178,24 @@ table expected_form(first_word: Str) -> Str {
   else       => "expected a keyword, or a transition such as `STATE -> STATE: EVENT`"
 }
 
-fn Parser.read_bank(edit self, name: Str, played: [Str]) {
+fn Parser.read_title(edit self, title: Str) {
+  if replace(edit @has_title, true) { fail @mistake("there's already a title") }
+  @scheme.title = title
+  @warn_if_remark(title)
+}
+
+fn Parser.read_sides(edit self, names: [Str]) {
+  for name in names {
+    @declare(:side, name)
+    @scheme.sides.push(name)
+  }
+}
+
+fn Parser.read_features(edit self, names: [Str]) {
+  for name in names { @declare(:feature, name) }
+}
+
+fn Parser.read_bank(edit self, name: Str, played: [Str]) -> Subject {
   if name.lower_ascii().starts_with(simulator_prefix.lower_ascii()) {
     fail @mistake(
       "a bank's name can't begin with `{simulator_prefix}`, "
@@ -220,7 +207,7 @@ fn Parser.read_bank(edit self, name: Str, played: [Str]) {
   var sides = List<Text>()
   for side in played { sides.push_unique(@known(:side, side)) }
   @scheme.banks[name] = Bank { sides }
-  @subject = :bank(name)
+  :bank(name)
 }
 
 fn Parser.read_supports(edit self, features: [Str]) {
@@ -264,9 +251,33 @@ fn Parser.read_pairing(edit self, words: [Str]) {
   @scheme.pairings.push(lineup)
 }
 
+fn Parser.read_start(edit self, name: Str) {
+  if not @scheme.start.is_empty() { fail @mistake("there's already a start state") }
+  @add_state(name)
+  @scheme.start = name
+}
+
+fn Parser.read_states(edit self, names: [Str]) {
+  for name in names { @add_state(name) }
+}
+
+fn Parser.read_finishes(edit self, names: [Str]) {
+  for name in names {
+    // A payment may end where it began.
+    if name != @scheme.start { @add_state(name) }
+    @scheme.finishes.add(name)
+  }
+}
+
 fn Parser.add_state(edit self, name: Str) {
   @declare(:state, name)
   @scheme.states.push(name)
+}
+
+fn Parser.read_message(edit self, name: Str) -> Subject {
+  @declare(:message, name)
+  @scheme.messages[name] = Message {}
+  :message(name)
 }
 
 fn Parser.read_sample(edit self, line: Str) {
@@ -299,7 +310,7 @@ fn Parser.read_blank(self, blank: Str) -> Piece {
   }
 }
 
-fn Parser.read_transition(edit self, line: Str) {
+fn Parser.read_transition(edit self, line: Str) -> Subject {
   form = "expected `STATE -> STATE: EVENT`"
   (head, some(event)) = line.cut(':') else fail @mistake(form)
   [from, "->", to] = words_of(head) else fail @mistake(form)
@@ -311,8 +322,8 @@ fn Parser.read_transition(edit self, line: Str) {
   }
 
   if transition.event is :action(_, what) { @warn_if_remark(what) }
-  @subject = :transition(@scheme.transitions.size)
   @scheme.transitions.push(transition)
+  :transition(@scheme.transitions.size - 1)
 }
 
 fn Parser.read_event(self, text: Str) -> Event {
@@ -424,22 +435,4 @@ const digits = ascii_set("0123456789")
 fn is_time_limit(word: Str) -> Bool {
   end = word.skip(0, digits)
   word[..end].bytes.any(digit => digit != '0') and word[end..] is "ms" | "s" | "m" | "h"
-}
-
-const separators = ascii_set(" \t,")
-
-// Commas only make a list easier to read, so they separate words as spaces do.
-fn words_of(text: Str) -> List<Str> {
-  text.split_in(separators).filter(word => not word.is_empty())
-}
-
-// The free text that follows a line's first words, with its commas.
-fn after_words(text: Str, count: Size) -> Str {
-  var rest = text[text.skip(0, separators)..]
-  for _ in 0..count {
-    end = rest.find_in(separators) else rest.size
-    rest = rest[rest.skip(end, separators)..]
-  }
-
-  rest
 }
