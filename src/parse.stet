@@ -1,5 +1,6 @@
 // Reads a description, a line at a time. README.md gives the format.
 import unicode
+import ./outline { Outline, Subject }
 import ./problems { Mistake, Warning }
 import ./references { Reference, Unmet }
 import ./scheme {
@@ -19,16 +20,10 @@ table Kind | is_in_file_names: Bool {
 // This leaves room in a file's name for a test's number, a step's and an extension.
 const max_name_size = 200
 
-// What the line above declared, which a line of detail such as `check` adds to.
-type Subject = nothing | bank(Text) | message(Text) | transition(Size) | ended(comment_line: Size)
-
 type Parser {
   scheme: Scheme = Scheme {},
   line: Size = 0,
-  subject: Subject = :nothing,
-  subject_indent: Size = 0,
-  // The line of a commented-out declaration that was indented too far to end the subject.
-  hidden_declaration: Size? = none,
+  outline: Outline = Outline(:nothing, 0),
   has_title: Bool = false,
   // Each name, found by its lower case. Some become file names, where case may not count.
   names: Map<(Kind, Text), Text> = Map(),
@@ -76,20 +71,16 @@ fn Parser.read_line(edit self, whole: Str) {
   indent = syntax.indent_of(whole)
   match syntax.sort_line(whole, @line) {
     :blank => {}
-    :comment(text) => @read_comment(text, indent)
+    :comment(text) => @outline.pass_comment(text, indent, @line)
     :sample(text) => {
-      @warn_if_in_doubt()
+      @outline.pass_detail(@line, edit @scheme.warnings)
       @read_sample(text)
     }
     :detail(text, words) => {
-      @warn_if_in_doubt()
+      @outline.pass_detail(@line, edit @scheme.warnings)
       @read_detail(text, words)
     }
-    :declaration(text, words) => {
-      @subject = @read_declaration(text, words)
-      @subject_indent = indent
-      @hidden_declaration = none
-    }
+    :declaration(text, words) => @outline = Outline(@read_declaration(text, words), indent)
   }
 }
 
@@ -122,46 +113,12 @@ fn Parser.read_detail(edit self, line: Str, words: [Str]) {
   }
 }
 
-fn Parser.read_comment(edit self, comment: Str, indent: Size) {
-  // The comment may once have been a declaration, whose details mustn't pass to the one above.
-  if @subject is :nothing | :ended(_) { return }
-  if indent <= @subject_indent {
-    @subject = :ended(@line)
-  } else if looks_like_subject(comment) {
-    @hidden_declaration = @line
-  }
-}
-
-fn looks_like_subject(text: Str) -> Bool {
-  words = words_of(text)
-  words is ["bank", _, "plays", _, ..] | ["message", _]
-    or (words is [_, "->", ..] and text.has(':'))
-}
-
-// This line of detail goes to the subject, though it may have been written for another.
-fn Parser.warn_if_in_doubt(edit self) {
-  comment_line = @hidden_declaration.take() else return
-  message = "the comment on line {comment_line} is indented too far to end what's above it, "
-    + "so this line belongs to that. If it shouldn't, comment it out too"
-  @scheme.warnings.push(Warning { line: @line, message })
-}
-
 // Free text goes into the scripts whole, though part of it may have been meant as a comment.
 fn Parser.warn_if_remark(edit self, text: Str) {
   if not unicode.words(text).has("#") { return }
   message = "this `#` isn't a comment, and banks will see it and what follows. "
     + "A comment needs a line of its own"
   @scheme.warnings.push(Warning { line: @line, message })
-}
-
-// The mistake of a line of detail that has no subject of the right kind.
-fn Parser.misplaced(self, detail: Str, subject: Str) -> Mistake {
-  rule = "{detail} belongs below a {subject}"
-  :ended(line) = @subject else return @mistake(rule)
-  @mistake(
-    "{rule}, but the comment on line {line} ended what's above it, "
-      + "so comment out this line too, or indent the comment further"
-  )
 }
 
 table expected_form(first_word: Str) -> Str {
@@ -213,7 +170,7 @@ fn Parser.read_bank(edit self, name: Str, played: [Str]) -> Subject {
 fn Parser.read_supports(edit self, features: [Str]) {
   // The bank above has what it did before and each of these features, and nothing else.
   claim if succeeds {
-    old @subject is :bank(name)
+    old @outline.subject is :bank(name)
       and (old @scheme).banks.get(name) is some(before)
       and @scheme.banks.get(name) is some(after)
       and every feature: Text {
@@ -223,10 +180,11 @@ fn Parser.read_supports(edit self, features: [Str]) {
 
   // No other bank gains or loses a feature.
   claim every other: Text {
-    old @subject == :bank(other) or @scheme.banks.get(other) == (old @scheme).banks.get(other)
+    old @outline.subject == :bank(other)
+      or @scheme.banks.get(other) == (old @scheme).banks.get(other)
   }
 
-  :bank(name) = @subject else fail @misplaced("`supports`", "bank")
+  :bank(name) = @outline.subject else fail @outline.misplaced("`supports`", "bank", @line)
   var known = List<Text>()
   for word in features { known.push(@known(:feature, word)) }
   edit bank = @scheme.banks.get(name) else panic("the bank above was declared")
@@ -281,7 +239,8 @@ fn Parser.read_message(edit self, name: Str) -> Subject {
 }
 
 fn Parser.read_sample(edit self, line: Str) {
-  :message(name) = @subject else fail @misplaced("a line of a sample", "message")
+  :message(name) =
+    @outline.subject else fail @outline.misplaced("a line of a sample", "message", @line)
   var pieces = List<Piece>(), rest = line
   while rest.cut_text(`${`) is (text, some(opened)) {
     (blank, some(after)) = opened.cut('}') else fail @mistake("a `$\{` has no `}`")
@@ -362,7 +321,7 @@ fn Parser.read_needs(edit self, features: [Str], side: Text?) {
 
   // The transition above needs what it did before and each of these features, and nothing else.
   claim if succeeds {
-    old @subject is :transition(index) and every need: Need {
+    old @outline.subject is :transition(index) and every need: Need {
       @scheme.transitions[index].needs.has(need)
         == ((old @scheme).transitions[index].needs.has(need)
           or (need.side == side and features.has(need.feature)))
@@ -372,10 +331,10 @@ fn Parser.read_needs(edit self, features: [Str], side: Text?) {
   // No other transition gains or loses a need.
   claim @scheme.transitions.size == (old @scheme).transitions.size
   claim every other, transition in @scheme.transitions {
-    old @subject == :transition(other) or transition == (old @scheme).transitions[other]
+    old @outline.subject == :transition(other) or transition == (old @scheme).transitions[other]
   }
 
-  :transition(index) = @subject else fail @misplaced("`needs`", "transition")
+  :transition(index) = @outline.subject else fail @outline.misplaced("`needs`", "transition", @line)
   for word in features {
     need = Need { feature: @known(:feature, word), side }
     @scheme.transitions[index].needs.push_unique(need)
@@ -383,7 +342,7 @@ fn Parser.read_needs(edit self, features: [Str], side: Text?) {
 }
 
 fn Parser.read_check(edit self, line: Str) {
-  :transition(index) = @subject else fail @misplaced("`check`", "transition")
+  :transition(index) = @outline.subject else fail @outline.misplaced("`check`", "transition", @line)
   form = "expected `check SIDE: TEXT`"
   (head, some(text)) = line.cut(':') else fail @mistake(form)
   [_, side] = words_of(head) else fail @mistake(form)
