@@ -43,6 +43,7 @@ fn Routes.new(state_count: Size, moves: [Edge], is_open: [Bool], goals: [Int]) -
   Routes { distances, hops, first_fresh: List.filled(state_count, 0) }
 }
 
+// `cover` already has the routes, so checking these flags is cheaper than calling `spread` as well.
 fn Routes.has_route(self) -> List<Bool> { @distances.map(distance => distance is not none) }
 
 fn routes_back_to_start(flow: Flow, is_open: [Bool]) -> Routes {
@@ -66,42 +67,46 @@ fn finishes_of(flow: Flow) -> List<Int> {
 pub fn reached(flow: Flow, is_open: [Bool]) -> List<Bool> {
   claim has_all_reached(flow, is_open, result)
 
-  var arrows = List<(Int, Int)>()
-  for index, edge in flow.edges {
-    invariant every at, done in flow.edges[..index] {
-      if is_open[at] { arrows.has((Int(done.from), Int(done.to))) }
-    }
-
-    if is_open[index] { arrows.push((edge.from, edge.to)) }
-  }
-
-  spread([flow.start], flow.is_finish.size, arrows)
+  spread(flow, is_open, [flow.start], :forward)
 }
 
 // A flag for each state, which is set if open edges lead from it to a finish.
 pub fn finishing(flow: Flow, is_open: [Bool]) -> List<Bool> {
   claim has_all_finishing(flow, is_open, result)
 
+  spread(flow, is_open, finishes_of(flow), :backward)
+}
+
+type Direction = forward | backward
+
+fn Edge.arrow(self, direction: Direction) -> (Int, Int) {
+  match direction {
+    :forward => (@from, @to)
+    :backward => (@to, @from)
+  }
+}
+
+// Flags the origins, and every state that open edges lead to from them in this direction.
+// `Routes.has_route` gives the same flags, but nothing is proved of those. These are proved to
+// leave no state out, so their callers need no check, and they cost less than finding routes.
+fn spread(flow: Flow, is_open: [Bool], origins: [Int], direction: Direction) -> List<Bool> {
+  claim result.size == flow.is_finish.size
+  claim every origin in origins { result[origin] }
+  claim every index, edge in flow.edges {
+    arrow = edge.arrow(direction)
+    if is_open[index] and result[arrow.0] { result[arrow.1] }
+  }
+
   var arrows = List<(Int, Int)>()
   for index, edge in flow.edges {
     invariant every at, done in flow.edges[..index] {
-      if is_open[at] { arrows.has((Int(done.to), Int(done.from))) }
+      if is_open[at] { arrows.has(done.arrow(direction)) }
     }
 
-    if is_open[index] { arrows.push((edge.to, edge.from)) }
+    if is_open[index] { arrows.push(edge.arrow(direction)) }
   }
 
-  spread(finishes_of(flow), flow.is_finish.size, arrows)
-}
-
-// Flags the origins, and every state that the arrows lead to from them.
-fn spread(origins: [Int], state_count: Size, arrows: [(Int, Int)]) -> List<Bool> {
-  claim result.size == state_count
-  claim every origin in origins { result[origin] }
-  claim every arrow in arrows {
-    if result[arrow.0] { result[arrow.1] }
-  }
-
+  state_count = flow.is_finish.size
   network = graph.Graph.from_edges(state_count, arrows)
     else panic("a flow has fewer than 2^30 states and edges")
 
@@ -223,6 +228,18 @@ fn count_uses(edit uses: [Int], walk: Walk, change: Int) {
   }
 }
 
+// The edges that any of the walks takes.
+pub fn edges_of(walks: [Walk]) -> Set<Size> {
+  claim every edge in result { walks.any(walk => walk.has(edge)) }
+  claim every walk in walks {
+    every edge in walk { result.has(edge) }
+  }
+
+  var edges = Set<Size>()
+  for walk in walks { edges.extend(walk) }
+  edges
+}
+
 // The edges that only one of the walks takes.
 pub fn unique_edges(walks: [Walk]) -> Set<Size> {
   var uses = Map<Size, Int>()
@@ -341,17 +358,6 @@ fn holds_every_walk(flow: Flow, is_open: [Bool], is_reached: [Bool], can_finish:
         or ((not is_reached[edge.from] or is_reached[edge.to])
           and (not can_finish[edge.to] or can_finish[edge.from]))
     }
-}
-
-pub fn edges_of(walks: [Walk]) -> Set<Size> {
-  claim every edge in result { walks.any(walk => walk.has(edge)) }
-  claim every walk in walks {
-    every edge in walk { result.has(edge) }
-  }
-
-  var edges = Set<Size>()
-  for walk in walks { edges.extend(walk) }
-  edges
 }
 
 proof fn stays_reached(
