@@ -1,8 +1,5 @@
 // Decides which tests each lineup of banks takes, and why it's spared the other transitions.
-import ./scheme {
-  Lineup, Need, Scheme, Seat, Transition, is_graph_of, route_is_finishing, route_is_reached,
-  walks_are_paths,
-}
+import ./scheme { Lineup, Need, Scheme, Seat, Transition, is_graph_of, walks_are_paths }
 import ./walks { Flow, Walk }
 
 // One lineup's tests. They're numbered through all the suites, so no two share a number.
@@ -168,14 +165,14 @@ fn faults_of(scheme: Scheme, flow: Flow) -> List<Reason?> {
     }
   } by {
     prove every at in 0..route.size { is_reached[flow.edges[route[at]].from] } by {
-      route_is_reached(scheme, flow, all_open, is_reached, route, at)
+      walks.stays_reached(flow, all_open, is_reached, route, at)
     }
   }
 
   prove every state: Text, route: Walk {
     if scheme.leads_to_finish(state, route) { can_finish[flow.edges[route[0]].to] }
   } by {
-    route_is_finishing(scheme, flow, all_open, can_finish, state, route, 0)
+    walks.stays_finishing(flow, all_open, can_finish, route, 0)
   }
 
   flow.edges.map(edge => {

@@ -1,6 +1,6 @@
 // A duplicate repeats an earlier message, and a reply quotes the id of one. This module finds those
 // messages, and finds the descriptions in which there may be none.
-import ./scheme { Event, Scheme, Send, Transition, is_graph_of, route_is_reached }
+import ./scheme { Event, Scheme, Send, Transition, is_graph_of }
 import ./walks { Flow, Walk }
 
 // An earlier message from one side to another, or with `is_either_way`, in either direction.
@@ -214,7 +214,7 @@ fn first_unmet_use(scheme: Scheme, flow: Flow, reference: Reference, users: [Siz
       is_reached[flow.edges[route[at]].from]
     }
   } by {
-    route_is_reached(scheme, flow, is_open, is_reached, route, at)  // By induction on its steps.
+    walks.stays_reached(flow, is_open, is_reached, route, at)  // By induction on its steps.
   }
 
   index = try users.first_where(user => is_reached[flow.edges[user].from])

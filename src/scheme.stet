@@ -184,43 +184,3 @@ pub proof fn walks_are_paths(scheme: Scheme, flow: Flow, is_open: [Bool], walk: 
   claim walks.is_walk(flow, is_open, walk)
     == (scheme.leads_to_finish(scheme.start, walk) and every index in walk { is_open[index] })
 }
-
-// As long as a route from the start takes open edges, it stays in the states that are reached.
-pub proof fn route_is_reached(
-  scheme: Scheme,
-  flow: Flow,
-  is_open: [Bool],
-  is_reached: [Bool],
-  route: [Size],
-  at: Int,
-) {
-  require is_graph_of(scheme, flow), walks.has_all_reached(flow, is_open, is_reached)
-  require scheme.leads_from(scheme.start, route), 0 <= at < route.size
-  require every earlier in 0..at { is_open[route[earlier]] }
-  claim is_reached[flow.edges[route[at]].from]
-
-  if at > 0 {
-    route_is_reached(scheme, flow, is_open, is_reached, route, at - 1)
-  }
-}
-
-// A route of open edges that ends at a finish stays in the states that can finish.
-pub proof fn route_is_finishing(
-  scheme: Scheme,
-  flow: Flow,
-  is_open: [Bool],
-  can_finish: [Bool],
-  state: Text,
-  route: [Size],
-  at: Int,
-) {
-  require is_graph_of(scheme, flow), walks.has_all_finishing(flow, is_open, can_finish)
-  require scheme.leads_to_finish(state, route), 0 <= at < route.size
-  require every index in route { is_open[index] }
-  claim can_finish[flow.edges[route[at]].to]
-  decreases route.size - at
-
-  if at + 1 < route.size {
-    route_is_finishing(scheme, flow, is_open, can_finish, state, route, at + 1)
-  }
-}

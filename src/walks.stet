@@ -90,6 +90,7 @@ fn Edge.arrow(self, direction: Direction) -> (Int, Int) {
 // `Routes.has_route` gives the same flags, but nothing is proved of those. These are proved to
 // leave no state out, so their callers need no check, and they cost less than finding routes.
 fn spread(flow: Flow, is_open: [Bool], origins: [Int], direction: Direction) -> List<Bool> {
+  require is_open.size == flow.edges.size
   claim result.size == flow.is_finish.size
   claim every origin in origins { result[origin] }
   claim every index, edge in flow.edges {
@@ -339,8 +340,8 @@ fn check_coverage(
     }
   } by {
     prove every at in 0..possible.size { covered.has(possible[at]) } by {
-      stays_reached(flow, is_open, is_reached, can_finish, possible, at)
-      stays_finishing(flow, is_open, is_reached, can_finish, possible, at)
+      stays_reached(flow, is_open, is_reached, possible, at)
+      stays_finishing(flow, is_open, can_finish, possible, at)
     }
   }
 
@@ -348,6 +349,10 @@ fn check_coverage(
 }
 
 fn holds_every_walk(flow: Flow, is_open: [Bool], is_reached: [Bool], can_finish: [Bool]) -> Bool {
+  claim if result {
+    has_all_reached(flow, is_open, is_reached) and has_all_finishing(flow, is_open, can_finish)
+  }
+
   is_open.size == flow.edges.size
     and is_reached.size == flow.is_finish.size
     and can_finish.size == flow.is_finish.size
@@ -360,37 +365,41 @@ fn holds_every_walk(flow: Flow, is_open: [Bool], is_reached: [Bool], can_finish:
     }
 }
 
-proof fn stays_reached(
-  flow: Flow,
-  is_open: [Bool],
-  is_reached: [Bool],
-  can_finish: [Bool],
-  walk: Walk,
-  at: Int,
-) {
-  require holds_every_walk(flow, is_open, is_reached, can_finish)
-  require is_walk(flow, is_open, walk), 0 <= at < walk.size
-  claim is_reached[flow.edges[walk[at]].from]
-
-  if at > 0 {
-    stays_reached(flow, is_open, is_reached, can_finish, walk, at - 1)
-  }
+// Whether each of these edges begins where the one before ends.
+spec fn is_route(flow: Flow, route: [Size]) -> Bool {
+  (every edge in route { edge < flow.edges.size })
+    and every at in 1..route.size { flow.edges[route[at - 1]].to == flow.edges[route[at]].from }
 }
 
-proof fn stays_finishing(
+// As long as a route from the start takes open edges, it stays in the states that are reached.
+pub proof fn stays_reached(
   flow: Flow,
   is_open: [Bool],
   is_reached: [Bool],
-  can_finish: [Bool],
-  walk: Walk,
+  route: [Size],
   at: Int,
 ) {
-  require holds_every_walk(flow, is_open, is_reached, can_finish)
-  require is_walk(flow, is_open, walk), 0 <= at < walk.size
-  claim can_finish[flow.edges[walk[at]].to]
-  decreases walk.size - at
+  require has_all_reached(flow, is_open, is_reached), is_route(flow, route), 0 <= at < route.size
+  require flow.edges[route[0]].from == flow.start
+  require every earlier in 0..at { is_open[route[earlier]] }
+  claim is_reached[flow.edges[route[at]].from]
 
-  if at + 1 < walk.size {
-    stays_finishing(flow, is_open, is_reached, can_finish, walk, at + 1)
-  }
+  if at > 0 { stays_reached(flow, is_open, is_reached, route, at - 1) }
+}
+
+// A route of open edges that ends at a finish stays in the states that can finish.
+pub proof fn stays_finishing(
+  flow: Flow,
+  is_open: [Bool],
+  can_finish: [Bool],
+  route: [Size],
+  at: Int,
+) {
+  require has_all_finishing(flow, is_open, can_finish), is_route(flow, route), 0 <= at < route.size
+  require flow.is_finish[flow.edges[route[route.size - 1]].to]
+  require every edge in route { is_open[edge] }
+  claim can_finish[flow.edges[route[at]].to]
+  decreases route.size - at
+
+  if at + 1 < route.size { stays_finishing(flow, is_open, can_finish, route, at + 1) }
 }
