@@ -48,13 +48,10 @@ Comments in the tests cite these by number.
 
 ### Tests
 - The simulator has every feature, so what a bank is tested on alone depends on no other bank.
-- Each test is as short as it can be, even if that takes more tests. So there may be no test of just
-  the plain, successful payment, as in the example.
 - Two identical transition lines are two transitions, and give a bank the same test twice. But a
   `pair` line that puts the same banks on the same sides as an earlier one adds no tests.
 - A bank's script says to wait at each transition between other sides. Those count as covered, even
   in a test where the bank only waits, since that shows that it stays silent.
-- Transitions that are left out don't change the exit code, and nor does a bank that gets no tests.
 - Tests are numbered from T001 through the whole run: banks in the order declared, and then the
   pairings. The same description always gives the same files, but an edit may renumber the tests.
 - White space aside, a sample is saved as .xml if it starts with `<`, as .json if with `{"` or `{}`,

@@ -54,36 +54,10 @@ pub const credit_transfer = """
   """
 
 // Alder takes T001 and T002, and Birch takes T003 and T004. T002 and T004 resend a lost transfer.
-pub const with_retry = """
-  title Transfer with a retry
-  sides sender, switch
-  features recall
+pub const with_retry: Text = readme_example.utf8_lossy()
+const readme_example: [u8] = embed "../../examples/retry.txt"
 
-  bank Alder plays sender
-    supports recall
-  bank Birch plays sender
-
-  start new
-  states sent, lost, waiting
-  finish settled, returned
-
-  message transfer
-  message status
-    | <Status id="$\{id}" about="$\{id of transfer}" to="$\{to}"/>
-  message recall
-
-  new -> sent: sender sends transfer to switch
-  new -> lost: sender sends transfer to switch, dropped
-  lost -> waiting: sender times out after 20s
-  waiting -> sent: sender resends transfer to switch
-  sent -> settled: switch sends status to sender
-    check sender: the payer is debited exactly once
-  settled -> returned: sender sends recall to switch
-    needs recall
-
-  """
-
-// The rows of a sheet for either of those two.
+// The rows of a sheet for `credit_transfer` or `with_retry`.
 pub const all_passed = """
   T001,Alder as sender,pass,
   T002,Alder as sender,pass,log 17
